@@ -1,0 +1,203 @@
+// One reed, from sprout to dry stem. Lengths are in millimeters, and ages are in days.
+import json { Json }
+import ./pipe { Pitch }
+import ./wall { Wall, Wild }
+
+pub const sprout_length = 160
+pub const max_length = 1400
+
+pub const seeding_age = 14
+pub const grown_age = 21
+pub const drying_age = 28
+pub const dry_age = 42
+
+// Water is counted in sips.
+pub const max_water = 24
+pub const sips_a_night = 8
+
+pub const max_holes = 3
+pub const lowest_hole = 120
+
+// Beetles keep this far below the tip.
+pub const tip_margin = 40
+
+pub type Length = Int where sprout_length <= it <= max_length
+pub type Age = Int where 0 <= it <= dry_age
+pub type Water = Int where 0 <= it <= max_water
+
+// Where a seed came from. A crossed one has the numbers of its parents.
+pub type Origin = wild(Wild) | crossed(mother: Size, father: Size) | gift
+pub data Seed { wall: Wall, origin: Origin }
+
+pub fn Seed.wild(kind: Wild) -> Seed { Seed { wall: kind.wall, origin: :wild(kind) } }
+
+// The height is as it was on the green stem, before any drying.
+pub data Hole { height: Int, is_waxed: Bool = false }
+
+pub table Stage | label: Str {
+  growing       | "Growing"
+  resting       | "Resting"
+  drying        | "Drying"
+  dry           | "Dry"
+}
+
+// Other files can't write these fields, so a reed changes only by the methods below.
+pub type Reed {
+  pub readonly number: Size,
+  pub readonly seed: Seed,
+  pub readonly green_length: Length = sprout_length,
+  pub readonly age: Age = 0,
+  pub readonly water: Water = 0,
+  pub readonly is_pinched: Bool = false,
+  pub readonly holes: List<Hole> = [],
+}
+  claim @holes.size <= max_holes
+  claim every hole in @holes { lowest_hole <= hole.height <= @green_length - tip_margin }
+  claim every method { is_same_plant(old self, self) }
+
+pub Reed is Json
+
+// What has to hold between a reed and any later state of it. Above all, a pinch is permanent, and
+// fixes the number of joints.
+pub spec fn is_same_plant(before: Reed, after: Reed) -> Bool {
+  after.number == before.number
+    and after.seed == before.seed
+    and after.green_length >= before.green_length
+    and if before.is_pinched {
+      after.is_pinched
+        and after.joints() == before.joints()
+        and after.green_length == before.green_length
+    }
+}
+
+// The length and the age are for planting a garden that's already under way.
+pub fn Reed.new(number: Size, seed: Seed, length: Length = sprout_length, age: Age = 0) -> Reed {
+  Reed { number, seed, green_length: length, age }
+}
+
+// A new joint forms each time that the tip has grown by this much.
+pub fn Reed.joint_span(self) -> Int { 100 + @seed.wall.bore / 2 }
+
+pub fn Reed.joints(self) -> Int { @green_length / @joint_span() }
+
+pub fn Reed.is_growing(self) -> Bool {
+  not @is_pinched and @age < grown_age and @green_length < max_length
+}
+
+pub fn Reed.is_in_seed(self) -> Bool { @age >= seeding_age }
+
+pub fn Reed.stage(self) -> Stage {
+  if @is_growing() { return :growing }
+  if @age <= drying_age { :resting } else if @age < dry_age { :drying } else { :dry }
+}
+
+// From 0 for a green stem to 100 for a dry one.
+pub fn Reed.dryness(self) -> Int {
+  claim 0 <= result <= 100
+
+  max(@age - drying_age, 0) * 100 / (dry_age - drying_age)
+}
+
+// How much the stem has shrunk, in thousandths. A thin wall loses 60 in the end, and a thick
+// one 10.
+fn Reed.shrinkage(self) -> Int {
+  claim 0 <= result <= 60
+
+  (60 - @seed.wall.thickness / 2) * @dryness() / 100
+}
+
+// Where a point of the green stem is today.
+pub fn Reed.height_now(self, green_height: Int) -> Int {
+  green_height * (1000 - @shrinkage()) / 1000
+}
+
+pub fn Reed.length(self) -> Int {
+  claim 150 <= result <= @green_length
+
+  @height_now(@green_length)
+}
+
+pub fn Reed.pitch(self) -> Pitch { pipe.pitch_of(@length(), @seed.wall.bore_mm()) }
+
+// The air below a hole sounds as a shorter pipe does.
+pub fn Reed.hole_pitch(self, index: Size) -> Pitch {
+  require index < @holes.size
+  claim result > @pitch()
+
+  height = @height_now(@holes[index].height)
+  proof pipe.longer_is_lower(height, @length(), @seed.wall.bore_mm())
+  pipe.pitch_of(height, @seed.wall.bore_mm())
+}
+
+// Only a growing reed takes water, and the soil holds just so much.
+pub fn Reed.pour(edit self, sips: Water) {
+  if @is_growing() { @water = min(@water + sips, max_water) }
+}
+
+pub fn Reed.pinch(edit self) {
+  claim not @is_growing() and @green_length == old @green_length
+  claim if old @is_growing() { @is_pinched }
+
+  if not @is_growing() { return }
+  @is_pinched = true
+  @water = 0
+}
+
+// A growing reed gets one sip from the dew even in dry soil, which is why it takes a pinch to hold
+// a note.
+pub fn Reed.pass_night(edit self) {
+  claim (@green_length > old @green_length) == old @is_growing()
+  claim @holes == old @holes
+
+  if @is_growing() {
+    drunk = min(@water, sips_a_night)
+    @green_length = lengthened(@green_length, drunk + 1)
+    @water -= drunk
+  }
+
+  @age = min(@age + 1, dry_age)
+  if not @is_growing() { @water = 0 }
+}
+
+// Each sip adds a sixty-fourth, which lowers the note by about a quarter of a semitone.
+fn lengthened(length: Length, sips: Int) -> Length {
+  claim result >= length
+  claim if sips > 0 and length < max_length { result > length }
+
+  var longer = length
+  for sip in 0..sips {
+    invariant longer >= length and (sip == 0 or length == max_length or longer > length)
+
+    longer = min(longer + longer / 64, max_length)
+  }
+
+  longer
+}
+
+// A beetle gives up if the stem is dry or full of holes, or if there's no room at that height.
+pub fn Reed.bore_hole(edit self, height: Int) {
+  claim identical(self, Reed { ..old self, holes: @holes })
+
+  if @age == dry_age or @holes.size == max_holes { return }
+  if not (lowest_hole <= height <= @green_length - tip_margin) { return }
+  if @holes.any(hole => (hole.height - height).abs() < tip_margin) { return }
+  @holes.push(Hole { height })
+}
+
+pub fn Reed.set_wax(edit self, index: Size, is_waxed: Bool) {
+  if index < @holes.size { @holes[index].is_waxed = is_waxed }
+}
+
+// The reed as it will be, if it's left alone and no beetle comes.
+pub fn Reed.after_nights(self, nights: Int) -> Reed {
+  claim is_same_plant(self, result)
+
+  var later = copy self
+  for _ in 0..nights {
+    invariant is_same_plant(self, later)
+
+    later.pass_night()
+  }
+
+  later
+}

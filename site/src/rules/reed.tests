@@ -1,0 +1,76 @@
+import json
+
+// Its bore is 23 mm wide, and its joints are 137 mm apart.
+fn flute(length: Length, age: Age = 0) -> Reed {
+  Reed(0, Seed.wild(:flute), length: length, age: age)
+}
+
+test "the dew alone adds one sip's growth, and water adds more" {
+  var reed = flute(640)
+  expect reed.after_nights(1).length() == 650
+  reed.pour(2)
+  expect reed.after_nights(1).length() == 670
+}
+
+test "a soaked reed drinks for three nights" {
+  var reed = flute(200)
+  reed.pour(20)
+  reed.pour(20)
+  expect [0, 1, 2, 3].map(nights => reed.after_nights(nights).water) == [24, 16, 8, 0]
+}
+
+test "a reed that's soaked every day reaches its full length within its three weeks" {
+  var reed = flute(sprout_length)
+  for _ in 0..grown_age - 1 {
+    reed.pour(max_water)
+    reed.pass_night()
+  }
+
+  expect reed.length() == max_length and reed.joints() == 10
+  expect reed.stage() == :resting and reed.water == 0
+}
+
+test "a pinch holds the joints of a reed that would have grown another" {
+  var reed = flute(540)
+  reed.pour(8)
+  expect reed.joints() == 3 and reed.after_nights(1).joints() == 4
+  reed.pinch()
+  reed.pour(8)
+  expect reed.water == 0
+  expect reed.after_nights(1).pitch() == reed.pitch()
+  expect reed.after_nights(100).joints() == 3
+}
+
+test "a reed grows for three weeks, rests for one and dries for two" {
+  stages = [0, 20, 21, 28, 29, 41, 42, 500].map(age => flute(200).after_nights(age).stage())
+  expect stages == [:growing, :growing, :resting, :resting, :drying, :drying, :dry, :dry]
+  expect not flute(200, age: 13).is_in_seed() and flute(200, age: 14).is_in_seed()
+}
+
+test "drying shortens a thin wall more than a thick one" {
+  expect Reed(0, Seed.wild(:shiver), length: 1000, age: dry_age).length() == 950
+  expect Reed(0, Seed.wild(:horn), length: 1000, age: dry_age).length() == 975
+}
+
+test "a hole keeps its note while the stem grows past it" {
+  var reed = flute(987)
+  reed.bore_hole(487)
+  expect (reed.pitch(), reed.hole_pitch(0)) == (171_500, 343_000)
+  expect reed.after_nights(5).hole_pitch(0) == 343_000
+}
+
+test "a beetle needs room on a living stem" {
+  var reed = flute(600), dry = flute(600, age: dry_age)
+  for height in [119, 561, 300, 339, 120, 560, 450] { reed.bore_hole(height) }
+  dry.bore_hole(300)
+  expect reed.holes.map(hole => hole.height) == [300, 120, 560]
+  expect dry.holes.is_empty()
+}
+
+test "a saved reed can't have a hole above its tip" {
+  var reed = flute(600)
+  reed.bore_hole(300)
+  saved = json.encode(reed)
+  expect json.try_decode<Reed>(saved) == reed
+  expect json.try_decode<Reed>(saved.replace("300", "700")) is none
+}
