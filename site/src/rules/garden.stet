@@ -1,0 +1,149 @@
+// The bed and the seed tin, and all that a gardener or a night can do to them.
+import json { Json }
+import random { Rng }
+import ./bed { Place, plot_count }
+import ./reed { Reed, Seed, Water }
+import ./wall { Wild }
+
+pub const tin_size = 12
+
+pub type Plot = bare | sown(Seed) | standing(Reed)
+
+pub type Garden {
+  pub readonly plots: List<Plot>,
+  pub readonly tin: List<Seed> = [],
+  pub readonly day: Size = 0,
+
+  // Each reed is numbered as it sprouts.
+  next_number: Size,
+}
+  claim @plots.size == plot_count and @tin.size <= tin_size
+  claim every method except [clear] {
+    every place in 0..plot_count { keeps_reed(old @plots[place], @plots[place]) }
+  }
+
+pub Garden is Json
+
+// A reed stays where it is until it's cut, and its pinch is never undone.
+spec fn keeps_reed(before: Plot, after: Plot) -> Bool {
+  if before is :standing(was) { after is :standing(now) and reed.is_same_plant(was, now) }
+}
+
+// A garden with these reeds in these places, and every other plot bare.
+pub fn Garden.new(reeds: [(Place, Reed)]) -> Garden {
+  var plots = List.filled(plot_count, Plot.bare), next_number: Size = 0
+  for (place, plant) in reeds {
+    plots[place] = :standing(plant)
+    next_number = max(next_number, plant.number + 1)
+  }
+
+  Garden { plots, next_number }
+}
+
+pub fn Garden.reed_at(self, place: Place) -> Reed? {
+  if @plots[place] is :standing(plant) { plant } else { none }
+}
+
+pub fn Garden.reeds(self) -> List<(Place, Reed)> {
+  var found = List<(Place, Reed)>()
+  for place in 0..plot_count {
+    if @plots[place] is :standing(plant) { found.push((place, plant)) }
+  }
+
+  found
+}
+
+pub fn Garden.sow_wild(edit self, place: Place, kind: Wild) {
+  if @plots[place] is :bare { @plots[place] = :sown(Seed.wild(kind)) }
+}
+
+// A seed leaves the tin only by going into the ground.
+pub fn Garden.sow_saved(edit self, place: Place, seed: Seed) {
+  claim identical(self, old self)
+    or (@plots[place] == :sown(seed) and old @tin.has(seed) and @tin.size == old @tin.size - 1)
+
+  if @plots[place] is not :bare { return }
+  index = @tin.find(seed) else return
+  @plots[place] = :sown(@tin.remove(index))
+}
+
+pub fn Garden.pour(edit self, place: Place, sips: Water) {
+  if edit @plots[place] is :standing(plant) { plant.pour(sips) }
+}
+
+pub fn Garden.pinch(edit self, place: Place) {
+  if edit @plots[place] is :standing(plant) { plant.pinch() }
+}
+
+pub fn Garden.set_wax(edit self, place: Place, hole: Size, is_waxed: Bool) {
+  if edit @plots[place] is :standing(plant) { plant.set_wax(hole, is_waxed) }
+}
+
+// Cuts down or digs up what's in one plot, and touches no other.
+pub fn Garden.clear(edit self, place: Place) {
+  claim every other in 0..plot_count {
+    @plots[other] == if other == place { Plot.bare } else { old @plots[other] }
+  }
+
+  @plots[place] = :bare
+}
+
+// Both parents have to be in seed, and the father is a neighbor or the mother herself.
+pub fn Garden.can_cross(self, mother: Place, father: Place) -> Bool {
+  (mother == father or bed.are_neighbors(mother, father))
+    and (@reed_at(mother)?.is_in_seed() else false)
+    and (@reed_at(father)?.is_in_seed() else false)
+}
+
+pub fn Garden.is_tin_full(self) -> Bool { @tin.size == tin_size }
+
+// Returns false if the two can't be crossed, or if the tin is full.
+pub fn Garden.save_seed(edit self, mother: Place, father: Place, luck: Int) -> Bool {
+  claim result == (old @can_cross(mother, father) and not old @is_tin_full())
+  claim if not result { identical(self, old self) }
+  claim if result {
+    @tin.size == old @tin.size + 1
+      and @tin[..@tin.size - 1] == old @tin
+      and @plots[mother] is :standing(first)
+      and @plots[father] is :standing(second)
+      and wall.takes_after(@tin[@tin.size - 1].wall, first.seed.wall, second.seed.wall)
+  }
+
+  if not @can_cross(mother, father) or @is_tin_full() { return false }
+  (:standing(bearer), :standing(partner)) = (@plots[mother], @plots[father]) else never
+  var rng = random.new(luck)
+  crossed = wall.cross(bearer.seed.wall, partner.seed.wall, edit rng)
+  @tin.push(Seed { wall: crossed, origin: :crossed(bearer.number, partner.number) })
+  true
+}
+
+pub fn Garden.discard_seed(edit self, seed: Seed) {
+  if @tin.find(seed) is some(index) { _ = @tin.remove(index) }
+}
+
+pub fn Garden.pass_night(edit self, luck: Int) {
+  claim @day == old @day + 1 and @tin == old @tin
+
+  var rng = random.new(luck)
+  for place in 0..plot_count {
+    match edit @plots[place] {
+      :bare => {}
+      :sown(seed) => {
+        @plots[place] = :standing(Reed(@next_number, seed))
+        @next_number += 1
+      }
+      :standing(plant) => {
+        plant.pass_night()
+        risk_beetle(edit plant, edit rng)
+      }
+    }
+  }
+
+  @day += 1
+}
+
+// A beetle tries the thinnest wall on one night in 20, and the thickest on one in 100.
+fn risk_beetle(edit plant: Reed, edit rng: Rng) {
+  if rng.below(1000) >= 50 - plant.seed.wall.thickness * 2 / 5 { return }
+  plant.bore_hole(plant.green_length * rng.between(30, 85) / 100)
+}

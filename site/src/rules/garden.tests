@@ -1,0 +1,89 @@
+import json
+import ./helpers { flutes }
+
+test "a sown seed sprouts overnight, with the next number" {
+  var garden = flutes([(0, 400), (1, 400)])
+  garden.clear(1)
+  garden.sow_wild(1, :horn)
+  expect garden.reed_at(1) is none
+  garden.pass_night(0)
+  expect garden.reed_at(1) == Reed(2, Seed.wild(:horn))
+}
+
+test "nothing can be sown in a plot that's taken" {
+  var garden = flutes([(0, 400)], age: 14)
+  expect garden.save_seed(0, 0, 1)
+  garden.sow_wild(1, :horn)
+  before = copy garden
+  for place in [0, 1] {
+    garden.sow_wild(place, :shiver)
+    garden.sow_saved(place, before.tin[0])
+  }
+
+  expect garden == before
+}
+
+test "seed comes from neighbors that are in seed" {
+  var garden = flutes([(4, 400), (5, 400), (8, 400)], age: 13)
+  expect not garden.save_seed(4, 8, 1)
+  garden.pass_night(0)
+  expect not garden.save_seed(4, 5, 1) and not garden.save_seed(4, 3, 1)
+  expect garden.save_seed(4, 8, 1)
+  expect garden.tin.map(seed => seed.origin) == [:crossed(0, 2)]
+}
+
+test "a saved seed is sown once, and its reed has its wall" {
+  var garden = flutes([(0, 400)], age: 14)
+  expect garden.save_seed(0, 0, 1)
+  seed = copy garden.tin[0]
+  garden.sow_saved(1, seed)
+  garden.sow_saved(2, seed)
+  garden.pass_night(0)
+  expect garden.reed_at(1)?.seed == seed
+  expect garden.plots[2] is :bare and garden.tin.is_empty()
+}
+
+test "the tin holds twelve seeds" {
+  var garden = flutes([(0, 400)], age: 14)
+  for luck in 0..12 { expect garden.save_seed(0, 0, luck) }
+  expect not garden.save_seed(0, 0, 12)
+  garden.discard_seed(copy garden.tin[3])
+  expect garden.save_seed(0, 0, 12)
+}
+
+fn holes_in_a_season(thickness: wall.Gene) -> Int {
+  seed = Seed { wall: wall.Wall { ..Wild.flute.wall, thickness }, origin: :gift }
+  var reeds = List<(Place, Reed)>()
+  for place in 0..plot_count { reeds.push((place, Reed(place, seed, length: 900))) }
+  var garden = Garden(reeds)
+  for night in 0..reed.dry_age { garden.pass_night(night) }
+  garden.reeds().sum(((_, plant)) => plant.holes.size)
+}
+
+test "beetles prefer thin walls" { expect holes_in_a_season(0) > 2 * holes_in_a_season(100) > 0 }
+
+type Corner = Int where 0 <= it <= 1
+
+type Chore =
+  | sow(Corner, Wild)
+  | pour(Corner, Water)
+  | pinch(Corner)
+  | cross(Corner, Corner)
+  | clear(Corner)
+  | nights(reed.Age)
+
+test "whatever is done to a garden, it can be saved and read back" (chores: List<Chore>) {
+  var garden = flutes([(0, 400)])
+  for luck, chore in chores {
+    match chore {
+      :sow(place, kind) => garden.sow_wild(place, kind)
+      :pour(place, sips) => garden.pour(place, sips)
+      :pinch(place) => garden.pinch(place)
+      :cross(mother, father) => _ = garden.save_seed(mother, father, luck)
+      :clear(place) => garden.clear(place)
+      :nights(count) => for night in 0..count { garden.pass_night(luck * 100 + night) }
+    }
+  }
+
+  expect json.try_decode<Garden>(json.encode(garden)) == garden
+}
