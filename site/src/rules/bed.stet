@@ -12,6 +12,8 @@ pub fn row_of(place: Place) -> Int { place / columns }
 
 // The plot that's this far east and south of `place`, or none if that's off the bed.
 pub fn offset(place: Place, east: Int, south: Int) -> Place? {
+  proved require east.abs() <= columns and south.abs() <= columns
+
   (column, row) = (column_of(place) + east, row_of(place) + south)
   if 0 <= column < columns and 0 <= row < rows { row * columns + column } else { none }
 }

@@ -1,0 +1,36 @@
+import ./helpers { flutes }
+
+// The places round plot 7, clockwise from the north.
+const around: List<Place> = [2, 3, 8, 13, 12, 11, 6, 1]
+
+test "a tall reed shelters its neighbor from one direction only" (side: Direction) {
+  garden = flutes([(7, 300), (around[Int(side)], 900)])
+  for from in Direction.all {
+    expect reaching(garden, 7, Wind { from, speed: 100 }) == if from == side { 25 } else { 100 }
+    expect reaching(garden, around[Int(side)], Wind { from, speed: 100 }) == 100
+  }
+}
+
+test "reeds of one height don't shelter each other" {
+  expect shelter(flutes([(0, 500), (1, 500)]), 1, :west) is none
+}
+
+test "shelter fades with distance, and doesn't wrap round the bed's edge" {
+  garden = flutes([(0, 900), (2, 300), (4, 300), (5, 200)])
+  expect [2, 4].map(place => shelter(garden, place, :west)?.percent) == [69, 57]
+  expect shelter(garden, 5, :west) is none
+}
+
+test "a tall reed further off gives more shelter than a near one that's barely taller" {
+  garden = flutes([(0, 900), (1, 320), (2, 300)])
+  expect shelter(garden, 2, :west) == Shelter { by: 0, percent: 69 }
+}
+
+test "gusts stay within a quarter of the wind, and a calm has none" (tenths: u16) {
+  seconds = F64(tenths) / 10.0
+  expect 45 <= Wind { from: :west, speed: 60 }.gusting(seconds).speed <= 75
+  expect Wind { from: :west, speed: 0 }.gusting(seconds).speed == 0
+}
+
+expect Direction.north.turned(-1) == :northwest and Direction.northwest.turned(1) == :north
+expect speed_text(5) == "0.5 m/s" and speed_text(120) == "12.0 m/s"
