@@ -61,7 +61,7 @@ fn shelter_from(garden: Garden, place: Place, from: Direction, steps: Int) -> Sh
   :standing(other) = garden.plots[upwind] else return none
   lead = other.length() - plant.length()
   if lead <= 0 { return none }
-  Shelter { by: upwind, percent: min(25 + lead / 4, 75) - 6 * (steps - 1) }
+  Shelter { by: upwind, percent: min(45 + lead / 6, 75) - 6 * (steps - 1) }
 }
 
 // The best shelter that the reed at `place` has, or none if it stands in the open.

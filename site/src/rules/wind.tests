@@ -15,6 +15,10 @@ test "reeds of one height don't shelter each other" {
   expect shelter(flutes([(0, 500), (1, 500)]), 1, :west) is none
 }
 
+test "a small lead in height gives less shelter than a large one" {
+  expect reaching(flutes([(0, 360), (1, 300)]), 1, Wind { from: :west, speed: 100 }) == 45
+}
+
 test "shelter fades with distance, and doesn't wrap round the bed's edge" {
   garden = flutes([(0, 900), (2, 300), (4, 300), (5, 200)])
   expect [2, 4].map(place => shelter(garden, place, :west)?.percent) == [69, 57]
