@@ -1,0 +1,126 @@
+// The picture of the garden, in which each plot is a button.
+import ../rules/bed { Place, plot_count }
+import ../rules/chord { Tone }
+import ../rules/garden { Plot }
+import ../rules/names
+import ../rules/notes
+import ../rules/reed { Reed }
+import ../state/tending
+import ../state/weather
+import ./layout
+import ./marsh { Marsh }
+import ./stalk { Pose, Stalk }
+
+pub view Scene() {
+  <div class="scene">
+    <Marsh/>
+    <svg
+      class="bed"
+      viewBox="0 0 {layout.width} {layout.height}"
+      preserveAspectRatio="xMidYMax meet"
+      role="group"
+      aria-label="The reed bed"
+    >
+      <defs>
+        <radialGradient id="halo">
+          <stop offset="0" stop-color="#fff2cf" stop-opacity="0.75"/>
+          <stop offset="0.35" stop-color="#ffdca0" stop-opacity="0.22"/>
+          <stop offset="1" stop-color="#ffdca0" stop-opacity="0"/>
+        </radialGradient>
+      </defs>
+      for place in 0..plot_count {
+        <Mound place={place} plot={tending.garden.plots[place]}/>
+      }
+      for (place, plant) in tending.garden.reeds() key place {
+        <Singer place={place} plant={plant}/>
+      }
+    </svg>
+  </div>
+}
+
+fn contents(plot: Plot) -> Text {
+  match plot {
+    :bare => "bare"
+    :sown(_) => "sown"
+    :standing(plant) => names.of(plant.number)
+  }
+}
+
+// The arrow keys move the selection, so only the selected plot is a stop for the Tab key.
+fn step_selection(event: KeyEvent) {
+  (east, south) = match event.key {
+    "ArrowLeft" => (-1, 0)
+    "ArrowRight" => (1, 0)
+    "ArrowUp" => (0, -1)
+    "ArrowDown" => (0, 1)
+    else => return
+  }
+
+  event.prevent_default()
+  place = bed.offset(tending.selected, east, south) else return
+  tending.select(place)
+  Window.focus("plot-{place}")
+}
+
+view Mound(place: Place, plot: Plot) {
+  live is_selected = tending.selected == place
+
+  <g
+    id="plot-{place}"
+    class="mound"
+    class.wet={plot is :standing(plant) and plant.water > 0}
+    transform="translate({layout.plot_center(place).text()})"
+    role="button"
+    tabindex={if @is_selected { 0 } else { -1 }}
+    aria-label="{bed.label(place)}: {contents(plot)}"
+    aria-pressed={@is_selected}
+    on.click={tending.select(place)}
+    on.keydown={step_selection(event)}
+  >
+    <rect x="-69" y="-19" width="138" height="45"/>
+    <ellipse rx="44" ry="15" cy="4"/>
+    match plot {
+      :bare => <path class="plus" d="M-6 4h12M0 0v8"/>
+      :sown(_) => <path class="marker" d="M9 4v-16h13v7h-13M-3 4h.1"/>
+      :standing(_) => <text y="14">{contents(plot)}</text>
+    }
+  </g>
+}
+
+// A reed in its place, with a light on each part of it that's sounding.
+view Singer(place: Place, plant: Reed) {
+  live pose = Pose { height: F64(plant.length()) * layout.units_a_millimeter }
+  live tones = weather.tones.filter(tone => tone.place == place)
+
+  <g
+    id="reed-{place}"
+    class="singer"
+    transform="translate({layout.plot_center(place).text()})"
+    aria-hidden="true"
+    on.click={tending.select(place)}
+  >
+    <Stalk plant={plant} pose={@pose}/>
+    for tone in @tones key tone.hole else -1 {
+      <Song tone={tone} at={@pose.at(F64(source_height(plant, tone)) / F64(plant.green_length))}/>
+    }
+  </g>
+}
+
+fn source_height(plant: Reed, tone: Tone) -> Int {
+  index = tone.hole else return plant.green_length
+  plant.holes.get(index)?.height else plant.green_length
+}
+
+view Song(tone: Tone, at: layout.Point) {
+  <g
+    class="song"
+    class.from-hole={tone.hole is not none}
+    transform="translate({at.text()})"
+    style.color="hsl({layout.hue_of(tone.pitch)} 90% 80%)"
+  >
+    <circle r={18 + min(tone.excess, 40)} fill="url(#halo)"/>
+    <circle class="ring" r="30"/>
+    <circle class="ring late" r="30"/>
+    <text x="11" y="-9">{notes.short_name(tone.pitch)}</text>
+  </g>
+}
