@@ -1,3 +1,4 @@
+import ./views/compass { WindControls }
 import ./views/scene { Scene }
 
 view Page() {
@@ -7,6 +8,7 @@ view Page() {
     </header>
     <main>
       <div class="stage"><Scene/></div>
+      <div class="console"><WindControls/></div>
     </main>
   </div>
 }

@@ -1,4 +1,4 @@
-import test_tabs { css }
+import test_tabs { css, wait }
 import ./helpers { open_garden, sung_notes }
 import ./rules/garden { Garden }
 import ./rules/reed { Reed, Seed }
@@ -16,6 +16,7 @@ test "a reed is drawn with its joints, its holes and its pinch" {
   plant.bore_hole(250)
   plant.pinch()
   tab = open_garden(Garden([(3, plant)]))
+  wait(5s)
   expect tab.attribute(css("#reed-3 .joints"), "d")?.bytes.count(byte => byte == 'M') == 7
   expect tab.attribute(css("#reed-3 .hole"), "cy") == "-57.5"
   expect [".thread", ".shoot", ".plume"].map(part => tab.count(css(part))) == [1, 0, 0]

@@ -1,15 +1,23 @@
 import json
 import test_tabs { BrowserTab, css, open_blank_tab }
 import ./rules/garden { Garden }
+import ./rules/helpers as rules_helpers
+import ./rules/reed { Age }
 
-// Opens the page with this garden saved, or as a newcomer sees it.
+// Opens the page with this garden saved, or with a newcomer's. The gusts are turned off, which
+// leaves a steady west wind of 5.5 m/s.
 pub fn open_garden(garden: Garden? = none) -> BrowserTab {
   tab = open_blank_tab()
   if garden is some(saved) { tab.store(:local, "garden", json.encode(saved)) }
   tab.visit("/")
   tab.set_frame_rate(5)
+  tab.click("Gusts")
   tab
 }
 
 // The notes that the picture shows on its reeds, from the northwest corner on.
 pub fn sung_notes(tab: BrowserTab) -> List<Text> { tab.texts(css(".song text")) }
+
+// Two marsh flutes side by side. Bittern, on the west, sounds F3 −31¢ and has a threshold of
+// 4.2 m/s. Heron sounds F4 −31¢ and has one of 3.4 m/s.
+pub fn pair(age: Age = 0) -> Garden { rules_helpers.flutes([(11, 987), (12, 487)], age: age) }

@@ -7,9 +7,11 @@ import ../rules/notes
 import ../rules/reed { Reed }
 import ../state/tending
 import ../state/weather
+import ./air { Air, Bearings }
 import ./layout
 import ./marsh { Marsh }
-import ./stalk { Pose, Stalk }
+import ./motion
+import ./stalk { Stalk }
 
 pub view Scene() {
   <div class="scene">
@@ -28,12 +30,14 @@ pub view Scene() {
           <stop offset="1" stop-color="#ffdca0" stop-opacity="0"/>
         </radialGradient>
       </defs>
+      <Bearings/>
       for place in 0..plot_count {
         <Mound place={place} plot={tending.garden.plots[place]}/>
       }
       for (place, plant) in tending.garden.reeds() key place {
         <Singer place={place} plant={plant}/>
       }
+      <Air/>
     </svg>
   </div>
 }
@@ -89,7 +93,7 @@ view Mound(place: Place, plot: Plot) {
 
 // A reed in its place, with a light on each part of it that's sounding.
 view Singer(place: Place, plant: Reed) {
-  live pose = Pose { height: F64(plant.length()) * layout.units_a_millimeter }
+  live pose = motion.poses[place]
   live tones = weather.tones.filter(tone => tone.place == place)
 
   <g
