@@ -1,4 +1,5 @@
 import ./views/compass { WindControls }
+import ./views/listen { ListenButton }
 import ./views/scene { Scene }
 
 view Page() {
@@ -7,7 +8,7 @@ view Page() {
       <h1>"A Garden of Singing Reeds"</h1>
     </header>
     <main>
-      <div class="stage"><Scene/></div>
+      <div class="stage"><Scene/><ListenButton/></div>
       <div class="console"><WindControls/></div>
     </main>
   </div>

@@ -1,0 +1,64 @@
+// How each tone of the chord should sound, from the wall of the stem that it comes from.
+import ../rules/bed
+import ../rules/chord { Tone }
+import ../rules/garden { Garden }
+import ../rules/pipe
+import ../rules/reed { Reed }
+
+pub const harmonic_count = 8
+
+// Each plot has a voice for its stem, and one for each hole.
+const voices_a_plot = 1 + reed.max_holes
+pub const voice_count = bed.plot_count * voices_a_plot
+
+// `harmonics` add up to 1. `pan` runs from 0 on the left to 1 on the right.
+pub data Note {
+  voice: Int,
+  hertz: F64,
+  loudness: F64,
+  harmonics: [F64; harmonic_count],
+  flutter: F64,
+  breath: F64,
+  pan: F64,
+}
+
+// One note for each tone. A crowd of them is turned down, so that it can't distort.
+pub fn notes_for(tones: [Tone], garden: Garden) -> List<Note> {
+  var notes = tones.map(tone => note_for(tone, garden.reed_at(tone.place) else never))
+  total = max(notes.sum(note => note.loudness), 2.5)
+  for edit note in notes { note.loudness /= total }
+  notes
+}
+
+fn note_for(tone: Tone, plant: Reed) -> Note {
+  (wall, hertz) = (plant.seed.wall, pipe.hertz(tone.pitch))
+  effort = (F64(min(tone.excess, 50)) / 50.0).sqrt()
+
+  // The ear favors high notes, so they're played more softly.
+  balance = (250.0 / hertz).pow(0.35) * if tone.hole is none { 1.0 } else { 0.6 }
+  Note {
+    voice: tone.place * voices_a_plot + (tone.hole else -1) + 1,
+    hertz,
+    loudness: effort * balance,
+    harmonics: harmonics_of(plant),
+    flutter: 0.7 * (F64(wall.ribs) / 100.0).powi(2),
+    breath: 0.55 - 0.005 * F64(wall.thickness),
+    pan: 0.15 + 0.175 * F64(bed.column_of(tone.place)),
+  }
+}
+
+// A narrow bore keeps more of its overtones, and so does a dry wall. A straight wall has almost
+// none of the even ones.
+pub fn harmonics_of(plant: Reed) -> [F64; harmonic_count] {
+  wall = plant.seed.wall
+  falloff = 0.7 - 0.005 * F64(wall.bore) + 0.0008 * F64(plant.dryness())
+  var strengths = [0.0; harmonic_count]
+  for index in 0..harmonic_count {
+    is_even = index % 2 == 1
+    strengths[index] = falloff.powi(index) * if is_even { F64(wall.flare) / 80.0 } else { 1.0 }
+  }
+
+  total = strengths.sum()
+  for edit strength in strengths { strength /= total }
+  strengths
+}

@@ -1,0 +1,57 @@
+// Plays the wind's tones on the browser's audio thread.
+import browser
+import sound
+import ../rules/wind
+import ../sound/synth { Synth }
+import ../sound/voicing
+import ./tending
+import ./weather
+
+pub type Status = off | listening | unavailable
+
+pub var status = Status.off
+
+// A browser allows sound only after a click or a key press, so this is made at the first one.
+var audio: AudioContext? = none
+
+pub live is_listening = @status == :listening
+
+live notes = if @is_listening { voicing.notes_for(weather.tones, tending.garden) } else { [] }
+live air = if @is_listening { F64(weather.blowing.speed) / F64(wind.max_speed) } else { 0.0 }
+
+pub fn toggle() {
+  if @audio is none and window.supports("AudioContext") { @audio = AudioContext() }
+  @status = if @audio is none { :unavailable } else if @is_listening { :off } else { :listening }
+}
+
+task play {
+  run while @audio is not none
+
+  context = @audio else return
+  rate = F64(context.sample_rate)
+  var (node, synth) = await sound.keep(context, () => Synth(rate), Synth.fill, channels: 2) else {
+    @status = :unavailable
+    @audio = none
+    return
+  }
+
+  node.connect(context.destination)
+  loop {
+    (sent_notes, sent_air) = (copy @notes, @air)
+    await synth.run((edit it) => it.play(sent_notes, sent_air))
+    await until @notes != sent_notes or @air != sent_air
+  }
+}
+
+// Once the sound has been turned off and has faded, the audio thread rests, to spare a battery.
+task rest_when_off {
+  restart on @is_listening
+
+  context = @audio else return
+  if @is_listening {
+    await context.resume() catch _ { @status = :unavailable }
+  } else {
+    await sleep(1500ms)
+    await context.suspend() catch _ {}
+  }
+}
