@@ -20,4 +20,4 @@ h1, h2 { font-weight: 500; letter-spacing: 0; }
 .masthead h1 { margin: 0 auto 0 0; font-size: 1.6rem; font-style: italic; color: #f6ead0; }
 
 .stage { position: relative; height: 540px; border-radius: 14px; overflow: hidden; }
-.console { padding: 12px 16px; border-radius: 14px; background: var(--panel); }
+.console { display: grid; grid-template-columns: 300px minmax(0, 1fr); align-items: center; gap: 12px 24px; padding: 12px 16px; border-radius: 14px; background: var(--panel); }

@@ -1,4 +1,5 @@
 import ./views/compass { WindControls }
+import ./views/keyboard { Chord }
 import ./views/listen { ListenButton }
 import ./views/scene { Scene }
 
@@ -9,7 +10,7 @@ view Page() {
     </header>
     <main>
       <div class="stage"><Scene/><ListenButton/></div>
-      <div class="console"><WindControls/></div>
+      <div class="console"><WindControls/><Chord/></div>
     </main>
   </div>
 }
