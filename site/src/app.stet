@@ -1,3 +1,4 @@
+import ./views/calendar { Calendar, News }
 import ./views/compass { WindControls }
 import ./views/keyboard { Chord }
 import ./views/listen { ListenButton }
@@ -7,9 +8,10 @@ view Page() {
   <div class="page dark">
     <header class="masthead">
       <h1>"A Garden of Singing Reeds"</h1>
+      <Calendar/>
     </header>
     <main>
-      <div class="stage"><Scene/><ListenButton/></div>
+      <div class="stage"><Scene/><ListenButton/><News/></div>
       <div class="console"><WindControls/><Chord/></div>
     </main>
   </div>

@@ -1,14 +1,43 @@
 // The garden, which is kept in the browser, and the plot that the gardener is looking at.
 import storage
 import ../rules/bed { Place }
+import ../rules/news
 import ../rules/starter
 
 // This is the first garden's one growing reed.
 const first_place = 12
 
-live saved = storage.slot("garden", starter.garden())
+const drifting_day = 3s
+
+live saved = storage.slot("garden", starter.garden(), on.outside_change: @latest_news = [])
 
 pub live garden = @saved.value
 pub var selected: Place = first_place
+pub var latest_news = List<Text>()
+pub var is_drifting = false
 
 pub fn select(place: Place) { @selected = place }
+
+pub fn pass_nights(count: Int) {
+  before = copy @garden
+  for _ in 0..count {
+    luck = new_luck()
+    @saved.change(it => it.pass_night(luck))
+  }
+
+  @latest_news = news.between(before, @garden)
+}
+
+// The rules take their chance events from a number like this, so that they stay plain functions.
+fn new_luck() -> Int { Random.below(1_000_000_000) }
+
+pub fn set_drifting(is_on: Bool) { @is_drifting = is_on }
+
+task drift {
+  run while @is_drifting
+
+  loop {
+    await sleep(drifting_day)
+    pass_nights(1)
+  }
+}

@@ -8,6 +8,7 @@ import ../rules/reed { Reed }
 import ../state/tending
 import ../state/weather
 import ./air { Air, Bearings }
+import ./calendar { Moon }
 import ./layout
 import ./marsh { Marsh }
 import ./motion
@@ -30,6 +31,7 @@ pub view Scene() {
           <stop offset="1" stop-color="#ffdca0" stop-opacity="0"/>
         </radialGradient>
       </defs>
+      <Moon/>
       <Bearings/>
       for place in 0..plot_count {
         <Mound place={place} plot={tending.garden.plots[place]}/>

@@ -1,0 +1,51 @@
+import test_tabs { css, open_tab, wait }
+import ../helpers { open_garden, pair, sung_notes }
+
+with test_tabs
+
+test "days pass only when they're asked to, and are kept over a reload" {
+  tab = open_garden()
+  wait(20s)
+  expect tab.texts(css("#date")) == ["Week 1, day 1"]
+  tab.click("Next day")
+  tab.click("Next week")
+  tab.reload()
+  expect tab.texts(css("#date")) == ["Week 2, day 2"]
+}
+
+test "days drift by every three seconds, until they're stopped" {
+  tab = open_garden()
+  tab.click("Let days drift")
+  wait(10s)
+  tab.click("Let days drift")
+  wait(10s)
+  expect tab.texts(css("#date")) == ["Week 1, day 4"]
+}
+
+test "the chord sinks as its reeds grow, and rises as they dry" {
+  growing = open_garden(pair())
+  growing.click("Next week")
+
+  // Seven sips of dew take 987 mm to 1096, which sounds 154.6 Hz.
+  expect growing.texts(css(".chord li"))[0] == "E♭3 −10¢"
+
+  drying = open_garden(pair(age: 35))
+  drying.click("Next week")
+
+  // A flute's wall shrinks by 3.3%, to 954 mm, which sounds 177.4 Hz.
+  expect drying.texts(css(".chord li"))[0] == "F3 +27¢"
+  expect drying.has_text(css(".news"), "Bittern and Heron dried out.")
+}
+
+test "two tabs tend the same garden" {
+  (first, second) = (open_garden(), open_tab("/"))
+  for tab in [first, second, first] { tab.click("Next day") }
+  expect [first, second].all(tab => tab.texts(css("#date")) == ["Week 1, day 4"])
+}
+
+test "a saved garden that can't be read gives way to a new one" {
+  tab = open_garden()
+  tab.store(:local, "garden", `{"plots":[],"next_number":0}`)
+  tab.reload()
+  expect tab.count(css(".stalk")) == 10
+}
