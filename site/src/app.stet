@@ -1,5 +1,8 @@
+import widgets/toasts
+import widgets/tooltips
 import ./views/calendar { Calendar, News }
 import ./views/compass { WindControls }
+import ./views/inspector { Inspector }
 import ./views/keyboard { Chord }
 import ./views/listen { ListenButton }
 import ./views/scene { Scene }
@@ -10,9 +13,12 @@ view Page() {
       <h1>"A Garden of Singing Reeds"</h1>
       <Calendar/>
     </header>
-    <main>
+    <main class="garden">
       <div class="stage"><Scene/><ListenButton/><News/></div>
       <div class="console"><WindControls/><Chord/></div>
+      <Inspector/>
     </main>
+    <toasts.ToastList/>
+    <tooltips.Tooltips/>
   </div>
 }

@@ -5,10 +5,10 @@ import ./rules/reed { Reed, Seed }
 
 with test_tabs
 
-test "a newcomer finds ten reeds, six of them singing in the west wind" {
+test "a newcomer finds ten reeds, seven of them singing in the west wind" {
   tab = open_garden()
   expect tab.count(css(".stalk")) == 10
-  expect sung_notes(tab) == ["C♯3", "B♭4", "A♭4", "C♯4", "A♭3", "E♭4", "E♭5"]
+  expect sung_notes(tab) == ["C♯3", "B♭4", "A♭4", "C♯4", "A♭3", "C♯5", "E♭4", "A♭5"]
 }
 
 test "a reed is drawn with its joints, its holes and its pinch" {

@@ -20,4 +20,4 @@ pub fn sung_notes(tab: BrowserTab) -> List<Text> { tab.texts(css(".song text")) 
 
 // Two marsh flutes side by side. Bittern, on the west, sounds F3 −31¢ and has a threshold of
 // 4.2 m/s. Heron sounds F4 −31¢ and has one of 3.4 m/s.
-pub fn pair(age: Age = 0) -> Garden { rules_helpers.flutes([(11, 987), (12, 487)], age: age) }
+pub fn pair(age: Age = 0) -> Garden { rules_helpers.flutes([(15, 987), (16, 487)], age: age) }

@@ -53,6 +53,11 @@ pub fn Garden.reeds(self) -> List<(Place, Reed)> {
   found
 }
 
+// The reed with the lowest note, which the others are tuned against.
+pub fn Garden.deepest(self) -> Reed? {
+  @reeds().map(((_, plant)) => copy plant).min_by(plant => plant.pitch())
+}
+
 pub fn Garden.sow_wild(edit self, place: Place, kind: Wild) {
   if @plots[place] is :bare { @plots[place] = :sown(Seed.wild(kind)) }
 }

@@ -11,17 +11,29 @@ pub type Status = off | listening | unavailable
 
 pub var status = Status.off
 
+// Whether to leave out every reed but the selected one.
+pub var is_solo = false
+
 // A browser allows sound only after a click or a key press, so this is made at the first one.
 var audio: AudioContext? = none
 
 pub live is_listening = @status == :listening
 
-live notes = if @is_listening { voicing.notes_for(weather.tones, tending.garden) } else { [] }
+// With no reed selected, there's none to single out.
+live is_soloing = @is_solo and tending.garden.reed_at(tending.selected) is not none
+live heard = weather.tones.filter(tone => not @is_soloing or tone.place == tending.selected)
+
+live notes = if @is_listening { voicing.notes_for(@heard, tending.garden) } else { [] }
 live air = if @is_listening { F64(weather.blowing.speed) / F64(wind.max_speed) } else { 0.0 }
 
 pub fn toggle() {
   if @audio is none and window.supports("AudioContext") { @audio = AudioContext() }
   @status = if @audio is none { :unavailable } else if @is_listening { :off } else { :listening }
+}
+
+pub fn set_solo(is_on: Bool) {
+  @is_solo = is_on
+  if is_on and not @is_listening { toggle() }
 }
 
 task play {

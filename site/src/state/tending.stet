@@ -2,10 +2,12 @@
 import storage
 import ../rules/bed { Place }
 import ../rules/news
+import ../rules/reed { Seed, Water }
 import ../rules/starter
+import ../rules/wall { Wild }
 
 // This is the first garden's one growing reed.
-const first_place = 12
+const first_place = 16
 
 const drifting_day = 3s
 
@@ -17,6 +19,25 @@ pub var latest_news = List<Text>()
 pub var is_drifting = false
 
 pub fn select(place: Place) { @selected = place }
+
+pub fn sow_wild(place: Place, kind: Wild) { @saved.change(it => it.sow_wild(place, kind)) }
+
+pub fn sow_saved(place: Place, seed: Seed) { @saved.change(it => it.sow_saved(place, seed)) }
+
+pub fn save_seed(mother: Place, father: Place) -> Bool {
+  luck = new_luck()
+  @saved.change(it => it.save_seed(mother, father, luck))
+}
+
+pub fn discard_seed(seed: Seed) { @saved.change(it => it.discard_seed(seed)) }
+
+pub fn pour(place: Place, sips: Water) { @saved.change(it => it.pour(place, sips)) }
+
+pub fn pinch(place: Place) { @saved.change(it => it.pinch(place)) }
+
+pub fn set_wax(place: Place, hole: Size, is_waxed: Bool) {
+  @saved.change(it => it.set_wax(place, hole, is_waxed))
+}
 
 pub fn pass_nights(count: Int) {
   before = copy @garden

@@ -18,7 +18,7 @@ test "the chord is listed from low to high, and each pin stands between the keys
 
 test "the first garden's chord is in order of pitch, and not of place" {
   listed = open_garden().texts(css(".chord li")).map(note => note.cut(' ').0)
-  expect listed == ["C♯3", "A♭3", "C♯4", "E♭4", "A♭4", "B♭4", "E♭5"]
+  expect listed == ["C♯3", "A♭3", "C♯4", "E♭4", "A♭4", "B♭4", "C♯5", "A♭5"]
 }
 
 test "silence is explained" {

@@ -1,0 +1,98 @@
+// Watering, pinching and waxing, with a forecast of where a reed's note is going.
+import icons { Icon }
+import ../rules/bed { Place }
+import ../rules/notes
+import ../rules/reed { Reed, Water }
+import ../rules/wind
+import ../state/tending
+
+table Pouring | label: Str | sips: Water {
+  sip         | "Sip"      | 1
+  cup         | "Cup"      | 4
+  soak        | "Soak"     | 24
+}
+
+pub view Care(place: Place, plant: Reed) {
+  if plant.is_growing() {
+    <Watering place={place} plant={plant}/>
+    <section>
+      <button on.click={tending.pinch(place)}><Icon name={icons.hand}/>"Pinch the tip"</button>
+      <p class="hint">"This stops its growth for good. Until then, even the dew lengthens it."</p>
+    </section>
+  } else {
+    <section>
+      <p id="finished">
+        if plant.is_pinched { "It was pinched at " } else { "It finished growing at " }
+        "{plant.joints().with_noun("joint", "joints")}, and will never have more."
+      </p>
+      if plant.stage() != :dry {
+        <Forecast plant={plant} nights={reed.dry_age - plant.age}/>
+      }
+    </section>
+  }
+  if not plant.holes.is_empty() { <Holes place={place} plant={plant}/> }
+}
+
+view Watering(place: Place, plant: Reed) {
+  // The soil may hold more than the reed has nights left to drink.
+  live wet_nights = min(plant.water.ceil_div(reed.sips_a_night), reed.grown_age - plant.age)
+
+  <section>
+    <h3 id="soil">"Water in the soil: {plant.water.with_noun("sip", "sips")}"</h3>
+    <div class="drops" aria-hidden="true">
+      for sip in 0..reed.max_water { <i class.full={sip < plant.water}></i> }
+    </div>
+    <div class="pourings" role="group" aria-label="Water it">
+      for pouring in Pouring.all {
+        <button
+          disabled={plant.water == reed.max_water}
+          on.click={tending.pour(place, pouring.sips)}
+        >
+          <Icon name={if pouring == :sip { icons.droplet } else { icons.droplets }}/>
+          {pouring.label}
+        </button>
+      }
+    </div>
+    <Forecast plant={plant} nights={1}/>
+    if @wet_nights > 1 { <Forecast plant={plant} nights={@wet_nights}/> }
+  </section>
+}
+
+view Forecast(plant: Reed, nights: Int) {
+  live later = plant.after_nights(nights)
+  live date = if nights == 1 { "tomorrow" } else { "in {nights} days" }
+
+  <p class="forecast">
+    <span>
+      if @later.stage() == :dry { "Dry {@date}: " } else { "Its note {@date}: " }
+    </span>
+    <b>{notes.name(@later.pitch())}</b>
+    if tending.garden.deepest() is some(root) and root.number != plant.number {
+      <small>" " {notes.harmony(@later.pitch(), root.after_nights(nights).pitch())}</small>
+    }
+  </p>
+}
+
+view Holes(place: Place, plant: Reed) {
+  <section>
+    <h3>"Beetle holes"</h3>
+    for index in 0..plant.holes.size {
+      <div class="hole">
+        <b>{notes.name(plant.hole_pitch(index))}</b>
+        <label>
+          <input
+            type="checkbox"
+            role="switch"
+            aria-label="Wax over hole {index + 1}"
+            checked={plant.holes[index].is_waxed}
+            on.change={tending.set_wax(place, index, checked)}
+          />
+          "Wax over"
+        </label>
+      </div>
+    }
+    <p class="hint">
+      "An open hole sings when over {wind.speed_text(wind.hole_threshold(plant))} reaches it."
+    </p>
+  </section>
+}

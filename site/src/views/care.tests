@@ -1,0 +1,58 @@
+import test_tabs { css }
+import ../helpers { open_garden, pair, sung_notes }
+import ../rules/garden { Garden }
+import ../rules/reed { Seed }
+
+with test_tabs
+
+test "water lengthens a reed to the note that was forecast" {
+  tab = open_garden(pair())
+  tab.click("Sip")
+  tab.click("Cup")
+  expect tab.texts(css("#soil")) == ["Water in the soil: 5 sips"]
+    and tab.count(css(".drops .full")) == 5
+
+  // With the dew that's six sips, which take 487 mm to 531. That's 315.3 Hz, and Bittern's dew
+  // will have lowered it to 169.0 Hz.
+  expect tab.texts(css(".forecast")) == ["Its note tomorrow: E♭4 +23¢ pure major seventh, 15:8"]
+  tab.click("Next day")
+  expect tab.texts(css("#note, #soil")) == ["E♭4 +23¢", "Water in the soil: 0 sips"]
+}
+
+test "a soak fills the soil, and is forecast to its last night" {
+  tab = open_garden(pair())
+  tab.click("Soak")
+  expect ["Sip", "Cup", "Soak"].all(button => tab.is_disabled(button))
+  expect tab.texts(css(".forecast span")) == ["Its note tomorrow:", "Its note in 3 days:"]
+  forecast = tab.texts(css(".forecast b"))[1]
+  for _ in 0..3 { tab.click("Next day") }
+  expect tab.texts(css("#note")) == [forecast]
+}
+
+test "a pinched reed keeps its joints through a reload and the whole season" {
+  tab = open_garden(pair())
+  tab.click("Soak")
+  tab.click("Pinch the tip")
+  tab.reload()
+  expect not tab.is_visible("Soak") and not tab.is_visible("Pinch the tip")
+  expect tab.texts(css("#finished")) == ["It was pinched at 3 joints, and will never have more."]
+  expect tab.texts(css(".forecast span, .forecast b")) == ["Dry in 42 days:", "F4 +29¢"]
+  for _ in 0..4 { tab.click("Next week") }
+  expect tab.texts(css("aside dd"))[0] == "48.7 cm, 3 joints"
+  for _ in 0..2 { tab.click("Next week") }
+  expect tab.texts(css("aside dd"))[0] == "47.0 cm, 3 joints"
+  expect tab.texts(css("#note")) == ["F4 +29¢"]
+}
+
+test "wax silences a hole, and peels off again" {
+  var plant = Reed(0, Seed.wild(:flute), length: 487)
+  plant.bore_hole(237)
+  tab = open_garden(Garden([(16, plant)]))
+  expect tab.texts(css("aside .hole b")) == ["F5 −31¢"]
+  expect tab.is_visible("An open hole sings when over 5.2 m/s reaches it.")
+  expect sung_notes(tab) == ["F4", "F5"]
+  tab.click("Wax over hole 1")
+  expect sung_notes(tab) == ["F4"]
+  tab.click("Wax over hole 1")
+  expect sung_notes(tab) == ["F4", "F5"]
+}
