@@ -51,3 +51,5 @@ h1, h2 { font-family: var(--font-heading); font-weight: 500; letter-spacing: 0; 
 .inspector .packet { justify-content: start; width: 100%; height: auto; padding: 6px 10px; font-weight: 400; white-space: normal; }
 
 .toasts { --toasts-inset: auto auto 16px 16px; }
+
+.page > footer { display: flex; flex-wrap: wrap; align-items: center; gap: 8px; margin-top: 16px; }

@@ -1,11 +1,18 @@
+import widgets/dialog
 import widgets/toasts
 import widgets/tooltips
+import ./state/tending
 import ./views/calendar { Calendar, News }
+import ./views/clearing { StartOver }
 import ./views/compass { WindControls }
 import ./views/inspector { Inspector }
 import ./views/keyboard { Chord }
 import ./views/listen { ListenButton }
 import ./views/scene { Scene }
+
+// Nothing that has been grown is destroyed without asking.
+claim before tending.clear(_, _) { dialog.confirm returned true }
+claim before tending.start_over(_) { dialog.confirm returned true }
 
 view Page() {
   <div class="page dark">
@@ -18,6 +25,8 @@ view Page() {
       <div class="console"><WindControls/><Chord/></div>
       <Inspector/>
     </main>
+    <footer><StartOver/></footer>
+    <dialog.ConfirmDialog/>
     <toasts.ToastList/>
     <tooltips.Tooltips/>
   </div>

@@ -1,6 +1,7 @@
 // The garden, which is kept in the browser, and the plot that the gardener is looking at.
 import storage
 import ../rules/bed { Place }
+import ../rules/garden { Garden }
 import ../rules/news
 import ../rules/reed { Seed, Water }
 import ../rules/starter
@@ -37,6 +38,23 @@ pub fn pinch(place: Place) { @saved.change(it => it.pinch(place)) }
 
 pub fn set_wax(place: Place, hole: Size, is_waxed: Bool) {
   @saved.change(it => it.set_wax(place, hole, is_waxed))
+}
+
+// Clears a plot, unless the reed in it is no longer the one that was meant, in which case it
+// returns false. `reed_number` is none for a seed that hasn't sprouted.
+pub fn clear(place: Place, reed_number: Size?) -> Bool {
+  @saved.change(it => {
+    if it.reed_at(place)?.number != reed_number { return false }
+    it.clear(place)
+    true
+  })
+}
+
+pub fn start_over(fresh: Garden) {
+  @saved.set(fresh)
+  @selected = first_place
+  @latest_news = []
+  @is_drifting = false
 }
 
 pub fn pass_nights(count: Int) {

@@ -10,6 +10,7 @@ import ../state/tending
 import ../state/weather
 import ./breeding { Breeding }
 import ./care { Care }
+import ./clearing { ClearButton }
 import ./layout
 import ./sowing { BarePlot, SownPlot }
 
@@ -30,6 +31,7 @@ pub view Inspector() {
       :sown(seed) => <SownPlot place={@place} seed={seed}/>
       :bare => <BarePlot place={@place}/>
     }
+    if tending.garden.plots[@place] is not :bare { <ClearButton place={@place}/> }
   </aside>
 }
 

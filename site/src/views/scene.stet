@@ -102,6 +102,7 @@ view Singer(place: Place, plant: Reed) {
     id="reed-{place}"
     class="singer"
     transform="translate({layout.plot_center(place).text()})"
+    role="presentation"
     aria-hidden="true"
     on.click={tending.select(place)}
   >

@@ -1,0 +1,2 @@
+.ghost { flex: none; align-self: end; margin-top: auto; color: var(--muted-foreground); }
+p { margin: 0; }

@@ -1,0 +1,59 @@
+// The steps that destroy something, each of which asks first.
+import icons { Icon }
+import widgets/dialog
+import widgets/toasts
+import ../rules/bed { Place }
+import ../rules/garden { Garden }
+import ../rules/names
+import ../rules/starter
+import ../state/tending
+
+pub view ClearButton(place: Place) {
+  <button class="ghost small" on.click={ask_to_clear(place)}>
+    if tending.garden.plots[place] is :standing(_) {
+      <Icon name={icons.scissors}/>"Cut it down"
+    } else {
+      <Icon name={icons.shovel}/>"Dig it up"
+    }
+  </button>
+}
+
+action ask_to_clear(place: Place) {
+  skip if running
+
+  number = tending.garden.reed_at(place)?.number
+  question = if number is some(known) { "Cut down {names.of(known)}?" } else { "Dig up this seed?" }
+  detail = "It will be gone for good, and the plot will be bare."
+  if not await dialog.confirm(
+    question,
+    detail: detail,
+    accept: "Clear the plot",
+    is_destructive: true,
+  ) {
+    return
+  }
+
+  if not tending.clear(place, number) {
+    toasts.show("That plot has changed, so it was left alone.")
+  }
+}
+
+pub view StartOver() {
+  <p class="hint">"Your garden is kept in this browser. Start over with:"</p>
+  <button class="small" on.click={ask_to_start_over(Garden([]))}>"A bare bed"</button>
+  <button class="small" on.click={ask_to_start_over(starter.garden())}>"The first garden"</button>
+}
+
+action ask_to_start_over(fresh: Garden) {
+  skip if running
+
+  detail = "All your reeds and saved seeds will be gone for good."
+  if await dialog.confirm(
+    "Start over?",
+    detail: detail,
+    accept: "Start over",
+    is_destructive: true,
+  ) {
+    tending.start_over(fresh)
+  }
+}
