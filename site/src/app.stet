@@ -7,6 +7,7 @@ import ./views/clearing { StartOver }
 import ./views/compass { WindControls }
 import ./views/inspector { Inspector }
 import ./views/keyboard { Chord }
+import ./views/ledger { Ledger }
 import ./views/listen { ListenButton }
 import ./views/scene { Scene }
 
@@ -20,10 +21,13 @@ view Page() {
       <h1>"A Garden of Singing Reeds"</h1>
       <Calendar/>
     </header>
-    <main class="garden">
-      <div class="stage"><Scene/><ListenButton/><News/></div>
-      <div class="console"><WindControls/><Chord/></div>
-      <Inspector/>
+    <main>
+      <div class="garden">
+        <div class="stage"><Scene/><ListenButton/><News/></div>
+        <div class="console"><WindControls/><Chord/></div>
+        <Inspector/>
+      </div>
+      <Ledger/>
     </main>
     <footer><StartOver/></footer>
     <dialog.ConfirmDialog/>

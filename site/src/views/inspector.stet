@@ -50,9 +50,7 @@ view ReedCard(place: Place, plant: Reed) {
   </header>
   <dl>
     <dt>"Stem"</dt>
-    <dd>
-      "{(F64(plant.length()) / 10.0).to_fixed(1)} cm, {plant.joints().with_noun("joint", "joints")}"
-    </dd>
+    <dd>"{layout.length_text(plant.length())}, {plant.joints().with_noun("joint", "joints")}"</dd>
     <dt>"Tone"</dt>
     <dd>{plant.seed.wall.tone_words()}</dd>
     if tending.garden.deepest() is some(root) and root.number != plant.number {

@@ -32,6 +32,8 @@ pub fn Point.text(self) -> Text { "{@x.to_fixed(1)} {@y.to_fixed(1)}" }
 
 pub fn Point.moved(self, right: F64, down: F64) -> Point { Point { x: @x + right, y: @y + down } }
 
+pub fn length_text(millimeters: Int) -> Text { "{millimeters / 10}.{millimeters % 10} cm" }
+
 // Notes go once round the color wheel in each octave.
 pub fn hue_of(pitch: Pitch) -> Int { (notes.key_position(pitch) * 30.0).to_int_clamped() % 360 }
 

@@ -1,0 +1,94 @@
+// A table of every reed, and of the winds that each one sings in.
+import fields
+import extra/data_table
+import ../rules/bed { Place }
+import ../rules/chord
+import ../rules/garden { Garden }
+import ../rules/names
+import ../rules/notes
+import ../rules/pipe { Pitch }
+import ../rules/wind { Direction, Speed, Wind }
+import ../state/tending
+import ../state/weather
+import ./layout
+
+data Entry {
+  place: Place,
+  name: Text,
+  pitch: Pitch,
+  length: Int,
+  joints: Int,
+  stage: Text,
+  tone: Text,
+}
+
+Entry is fields.Fields
+
+fn entries(garden: Garden) -> List<Entry> {
+  garden.reeds().map(((place, plant)) => Entry {
+    place,
+    name: names.of(plant.number),
+    pitch: plant.pitch(),
+    length: plant.length(),
+    joints: plant.joints(),
+    stage: plant.stage().label,
+    tone: plant.seed.wall.tone_words(),
+  })
+}
+
+// The places that sing in each of the eight winds.
+fn choirs(garden: Garden, speed: Speed) -> List<List<Place>> {
+  Direction.all.map(from => chord.singers(chord.tones(garden, Wind { from, speed })))
+}
+
+pub view Ledger() {
+  live columns = [
+    data_table.column("name", "Reed"),
+    data_table.column("pitch", "Note"),
+    data_table.column("winds", "Sings in a wind from", sortable: false, has_data: false),
+    data_table.column("length", "Length", numeric: true),
+    data_table.column("joints", "Joints", numeric: true),
+    data_table.column("stage", "Stage"),
+    data_table.column("tone", "Tone"),
+  ]
+  live table = data_table.table(
+    entries(tending.garden),
+    entry => "{entry.place}",
+    @columns,
+    default_sort: "pitch",
+  )
+  live singing = choirs(tending.garden, weather.strength)
+
+  <section class="ledger">
+    <h2>"The eight chords"</h2>
+    <p class="hint">
+      "Read down a wind's column to see its chord, at a steady {wind.speed_text(weather.strength)}."
+    </p>
+    <data_table.Table table={@table} label="Reeds" empty="Nothing has sprouted yet.">
+      view cell(entry, field) {
+        match field {
+          "name" => <button class="link" on.click={show(entry.place)}>{entry.name}</button>
+          "pitch" => "{notes.name(entry.pitch)}"
+          "winds" => <Winds entry={entry} singing={@singing}/>
+          "length" => "{layout.length_text(entry.length)}"
+          else => "{@table.cell_text(entry, field)}"
+        }
+      }
+    </data_table.Table>
+  </section>
+}
+
+fn show(place: Place) {
+  tending.select(place)
+  Window.focus("plot-{place}")
+}
+
+view Winds(entry: Entry, singing: List<List<Place>>) {
+  <span class="winds" style.color="hsl({layout.hue_of(entry.pitch)} 80% 78%)">
+    for from in Direction.all {
+      <span class.blowing={from == weather.direction}>
+        if singing[Int(from)].has(entry.place) { <b>"{from.letters} "</b> }
+      </span>
+    }
+  </span>
+}
