@@ -10,6 +10,7 @@ import ./views/keyboard { Chord }
 import ./views/ledger { Ledger }
 import ./views/listen { ListenButton }
 import ./views/scene { Scene }
+import ./views/visit { DamagedLink, ShareButton, VisitBanner }
 
 // Nothing that has been grown is destroyed without asking.
 claim before tending.clear(_, _) { dialog.confirm returned true }
@@ -19,17 +20,20 @@ view Page() {
   <div class="page dark">
     <header class="masthead">
       <h1>"A Garden of Singing Reeds"</h1>
-      <Calendar/>
+      if tending.is_visiting { <VisitBanner/> } else { <Calendar/><ShareButton/> }
     </header>
     <main>
+      if tending.is_link_damaged { <DamagedLink/> }
       <div class="garden">
-        <div class="stage"><Scene/><ListenButton/><News/></div>
+        <div class="stage">
+          <Scene/><ListenButton/>if not tending.is_visiting { <News/> }
+        </div>
         <div class="console"><WindControls/><Chord/></div>
         <Inspector/>
       </div>
       <Ledger/>
     </main>
-    <footer><StartOver/></footer>
+    if not tending.is_visiting { <footer><StartOver/></footer> }
     <dialog.ConfirmDialog/>
     <toasts.ToastList/>
     <tooltips.Tooltips/>

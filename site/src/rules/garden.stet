@@ -3,7 +3,7 @@ import json { Json }
 import random { Rng }
 import ./bed { Place, plot_count }
 import ./reed { Reed, Seed, Water }
-import ./wall { Wild }
+import ./wall { Wall, Wild }
 
 pub const tin_size = 12
 
@@ -15,8 +15,9 @@ pub type Garden {
   pub readonly day: Size = 0,
 
   // Each reed is numbered as it sprouts.
-  next_number: Size,
+  next_number: Int,
 }
+  claim @next_number >= 0
   claim @plots.size == plot_count and @tin.size <= tin_size
   claim every method except [clear] {
     every place in 0..plot_count { keeps_reed(old @plots[place], @plots[place]) }
@@ -31,7 +32,7 @@ spec fn keeps_reed(before: Plot, after: Plot) -> Bool {
 
 // A garden with these reeds in these places, and every other plot bare.
 pub fn Garden.new(reeds: [(Place, Reed)]) -> Garden {
-  var plots = List.filled(plot_count, Plot.bare), next_number: Size = 0
+  var plots = List.filled(plot_count, Plot.bare), next_number = 0
   for (place, plant) in reeds {
     plots[place] = :standing(plant)
     next_number = max(next_number, plant.number + 1)
@@ -119,6 +120,13 @@ pub fn Garden.save_seed(edit self, mother: Place, father: Place, luck: Int) -> B
   var rng = random.new(luck)
   crossed = wall.cross(bearer.seed.wall, partner.seed.wall, edit rng)
   @tin.push(Seed { wall: crossed, origin: :crossed(bearer.number, partner.number) })
+  true
+}
+
+// Keeps a seed from a friend's reed. Returns false if the tin is full.
+pub fn Garden.accept_gift(edit self, gift: Wall) -> Bool {
+  if @is_tin_full() { return false }
+  @tin.push(Seed { wall: gift, origin: :gift })
   true
 }
 

@@ -1,4 +1,5 @@
 // One reed, from sprout to dry stem. Lengths are in millimeters, and ages are in days.
+import bytes { Bytes }
 import json { Json }
 import ./pipe { Pitch }
 import ./wall { Wall, Wild }
@@ -56,6 +57,7 @@ pub type Reed {
   claim every method { is_same_plant(old self, self) }
 
 pub Reed is Json
+pub Reed is Bytes
 
 // What has to hold between a reed and any later state of it. Above all, a pinch is permanent, and
 // fixes the number of joints.

@@ -1,4 +1,5 @@
 // The shape of a reed's wall, which it inherits, and which sets its tone.
+import bytes { Bytes }
 import json { Json }
 import random { Rng }
 
@@ -8,6 +9,7 @@ pub type Gene = Int where 0 <= it <= 100
 // thick wall gives a pure tone but needs more wind.
 pub data Wall { bore: Gene, flare: Gene, ribs: Gene, thickness: Gene }
 pub Wall is Json
+pub Wall is Bytes
 
 // The kinds that grow wild in the marsh. None has an extreme gene, so those have to be bred.
 pub table Wild | label: Str    | wall: Wall {
@@ -18,6 +20,7 @@ pub table Wild | label: Str    | wall: Wall {
 }
 
 pub Wild is Json
+pub Wild is Bytes
 
 // How far a seedling's gene may stray beyond both of its parents'.
 pub const max_mutation = 8

@@ -1,23 +1,37 @@
 // The garden, which is kept in the browser, and the plot that the gardener is looking at.
+import router
 import storage
 import ../rules/bed { Place }
 import ../rules/garden { Garden }
 import ../rules/news
+import ../rules/postcard
 import ../rules/reed { Seed, Water }
 import ../rules/starter
-import ../rules/wall { Wild }
+import ../rules/wall { Wall, Wild }
 
 // This is the first garden's one growing reed.
 const first_place = 16
 
 const drifting_day = 3s
+const visit_prefix = "visit="
 
 live saved = storage.slot("garden", starter.garden(), on.outside_change: @latest_news = [])
 
-pub live garden = @saved.value
+// A link can hold a friend's garden, which is then shown in place of this browser's own.
+live link_text = router.fragment().strip_prefix(visit_prefix).map(text => Text(text))
+live visited = if @link_text is some(text) { postcard.read(text) } else { none }
+
+pub live is_visiting = @visited is not none
+pub live is_link_damaged = @link_text is not none and not @is_visiting
+
+// The garden that's shown and heard. Every change below is made to the saved one.
+pub live garden = @visited else @saved.value
 pub var selected: Place = first_place
 pub var latest_news = List<Text>()
 pub var is_drifting = false
+
+// What follows the "#" in a link to the garden that's shown.
+pub fn link_fragment() -> Text { "{visit_prefix}{postcard.write(@garden)}" }
 
 pub fn select(place: Place) { @selected = place }
 
@@ -29,6 +43,8 @@ pub fn save_seed(mother: Place, father: Place) -> Bool {
   luck = new_luck()
   @saved.change(it => it.save_seed(mother, father, luck))
 }
+
+pub fn accept_gift(gift: Wall) -> Bool { @saved.change(it => it.accept_gift(gift)) }
 
 pub fn discard_seed(seed: Seed) { @saved.change(it => it.discard_seed(seed)) }
 
@@ -73,7 +89,7 @@ fn new_luck() -> Int { Random.below(1_000_000_000) }
 pub fn set_drifting(is_on: Bool) { @is_drifting = is_on }
 
 task drift {
-  run while @is_drifting
+  run while @is_drifting and not @is_visiting
 
   loop {
     await sleep(drifting_day)

@@ -13,6 +13,7 @@ import ./care { Care }
 import ./clearing { ClearButton }
 import ./layout
 import ./sowing { BarePlot, SownPlot }
+import ./visit { Keepsake }
 
 table Task | label: Str {
   tend     | "Tend"
@@ -28,10 +29,15 @@ pub view Inspector() {
   <aside class="inspector" aria-label="Selected plot" tabindex="-1">
     match tending.garden.plots[@place] {
       :standing(plant) => <ReedCard place={@place} plant={plant}/>
+      _ if tending.is_visiting => <p class="hint">
+        "Nothing grows here. Choose a reed to meet it."
+      </p>
       :sown(seed) => <SownPlot place={@place} seed={seed}/>
       :bare => <BarePlot place={@place}/>
     }
-    if tending.garden.plots[@place] is not :bare { <ClearButton place={@place}/> }
+    if tending.garden.plots[@place] is not :bare and not tending.is_visiting {
+      <ClearButton place={@place}/>
+    }
   </aside>
 }
 
@@ -62,6 +68,10 @@ view ReedCard(place: Place, plant: Reed) {
     }
   </dl>
   <Exposure place={place} plant={plant}/>
+  if tending.is_visiting { <Keepsake plant={plant}/> } else { <Tasks place={place} plant={plant}/> }
+}
+
+view Tasks(place: Place, plant: Reed) {
   <tabs.Tabs
     id="tasks"
     aria-label="Tasks"

@@ -1,0 +1,23 @@
+import ./reed { Seed }
+import ./starter
+
+test "the first garden reads back from a short text" {
+  text = write(starter.garden())
+  expect read(text)?.reeds() == starter.garden().reeds()
+  expect text.size < 1000
+}
+
+test "any reeds read back" (reeds: List<(Place, Reed)>) {
+  garden = Garden(reeds)
+  expect read(write(garden))?.reeds() == garden.reeds()
+}
+
+test "a text that has been cut short isn't read" {
+  text = write(starter.garden())
+  for size in 0..text.size { expect read(text.first_bytes(size)) is none }
+}
+
+test "a reed may have the largest number there is" {
+  plant = Reed(1 << 56, Seed.wild(:flute))
+  expect read(codec.base64_url(bytes.encode(Postcard { reeds: [(0, plant)] })))?.reed_at(0) == plant
+}

@@ -1,0 +1,54 @@
+import test_tabs { BrowserTab, css, open_tab, role, wait }
+import ../helpers { open_garden, pair, sung_notes }
+import ../rules/postcard
+
+with test_tabs
+
+// A friend opens the link that the gardener copies, in a browser of their own.
+fn follow_link(gardener: BrowserTab) -> BrowserTab {
+  gardener.click("Copy a link for a friend")
+  fragment = copy (gardener.copied() else "").cut('#').1 else panic("the link has no fragment")
+  friend = open_tab("/#{fragment}", browser: "friend")
+  friend.set_frame_rate(5)
+  friend.click("Gusts")
+  friend
+}
+
+test "a friend hears the garden, but can't tend it" {
+  gardener = open_garden(pair())
+  friend = follow_link(gardener)
+  friend.click("Wind from the east")
+  expect sung_notes(friend) == ["F3", "F4"]
+  for control in ["Soak", "Pinch the tip", "Cut it down", "Next day", "A bare bed", "Breed"] {
+    expect gardener.is_visible(control) and not friend.is_visible(control)
+  }
+
+  friend.click("Row 1, plot 1: bare")
+  expect friend.is_visible("Nothing grows here. Choose a reed to meet it.")
+}
+
+test "a friend takes a seed home to a garden that's otherwise as it was" {
+  friend = follow_link(open_garden(pair(age: 14)))
+  friend.click("Take a seed home")
+  friend.click("Go to your own")
+  expect friend.count(css(".stalk")) == 10
+  friend.click("Row 1, plot 1: bare")
+  friend.click("Sow seed 1, From a friend's garden")
+  expect friend.texts(css(".gene")) == ["Bore 75", "Flare 45", "Ribs 15", "Wall 55"]
+}
+
+test "days don't drift by at home during a visit" {
+  tab = open_garden()
+  tab.click("Let days drift")
+  tab.visit("/#visit={postcard.write(pair())}")
+  wait(10s)
+  tab.click("Go to your own")
+  expect tab.is_visible("Week 1, day 1")
+}
+
+test "a damaged link says so, and shows the visitor's own garden" {
+  tab = open_tab("/#visit=abc")
+  expect tab.texts(role(:alert))
+    == ["That link is damaged or cut short, so this is your own garden."]
+  expect tab.count(css(".stalk")) == 10
+}
