@@ -31,6 +31,8 @@ h1, h2 { font-family: var(--font-heading); font-weight: 500; letter-spacing: 0; 
 .masthead { display: flex; flex-wrap: wrap; align-items: center; gap: 8px 16px; min-height: 60px; }
 .masthead h1 { margin: 0 auto 0 0; font-size: 1.6rem; font-style: italic; color: #f6ead0; }
 
+.extras { display: flex; }
+
 .garden {
   display: grid;
   grid-template: "stage side" minmax(0, 1fr) "console side" auto / minmax(0, 1fr) 340px;

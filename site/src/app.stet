@@ -1,10 +1,13 @@
+import icons { Icon }
 import widgets/dialog
 import widgets/toasts
 import widgets/tooltips
+import ./state/commands
 import ./state/tending
 import ./views/calendar { Calendar, News }
 import ./views/clearing { StartOver }
 import ./views/compass { WindControls }
+import ./views/help { Guide, Suggestion }
 import ./views/inspector { Inspector }
 import ./views/keyboard { Chord }
 import ./views/ledger { Ledger }
@@ -17,16 +20,16 @@ claim before tending.clear(_, _) { dialog.confirm returned true }
 claim before tending.start_over(_) { dialog.confirm returned true }
 
 view Page() {
-  <div class="page dark">
-    <header class="masthead">
-      <h1>"A Garden of Singing Reeds"</h1>
-      if tending.is_visiting { <VisitBanner/> } else { <Calendar/><ShareButton/> }
-    </header>
+  <div class="page dark" on.keydown={commands.press(event)}>
+    <Masthead/>
     <main>
       if tending.is_link_damaged { <DamagedLink/> }
       <div class="garden">
         <div class="stage">
-          <Scene/><ListenButton/>if not tending.is_visiting { <News/> }
+          <Scene/>
+          <ListenButton/>
+          <Suggestion/>
+          if not tending.is_visiting { <News/> }
         </div>
         <div class="console"><WindControls/><Chord/></div>
         <Inspector/>
@@ -38,4 +41,25 @@ view Page() {
     <toasts.ToastList/>
     <tooltips.Tooltips/>
   </div>
+}
+
+view Masthead() {
+  var shows_guide = false
+
+  <header class="masthead">
+    <h1>"A Garden of Singing Reeds"</h1>
+    if tending.is_visiting { <VisitBanner/> } else { <Calendar/> }
+    <div class="extras">
+      if not tending.is_visiting { <ShareButton/> }
+      <button
+        class="ghost icon"
+        aria-label="How it works"
+        data-tip="How it works"
+        on.click={@shows_guide = true}
+      >
+        <Icon name={icons.circle_question_mark}/>
+      </button>
+    </div>
+  </header>
+  if @shows_guide { <Guide on.close={@shows_guide = false}/> }
 }

@@ -11,13 +11,19 @@ pub var strength: Speed = 55
 pub var is_gusty = true
 pub var is_wandering = false
 
+// Whether the gardener has found the compass.
+pub var has_turned = false
+
 var seconds_gusting = 0.0
 
 pub live steady = Wind { from: @direction, speed: @strength }
 pub live blowing = if @is_gusty { @steady.gusting(@seconds_gusting) } else { @steady }
 pub live tones = chord.tones(tending.garden, @blowing)
 
-pub fn blow_from(side: Direction) { @direction = side }
+pub fn blow_from(side: Direction) {
+  @direction = side
+  @has_turned = true
+}
 
 pub fn set_strength(speed: Speed) { @strength = speed }
 
