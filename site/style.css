@@ -6,18 +6,18 @@
   --font-heading: "Iowan Old Style", "Palatino Linotype", Palatino, Georgia, "Liberation Serif", serif;
   --font-size: 14px;
   --radius: 8px;
+
   --night: #0c1320;
   --panel: #141e2e;
   --line: #2a3850;
   --gold: #f0c878;
+  --cream: #f6ead0;
+
+  --background: var(--panel);
 }
 
-html, body, .page { background: var(--night); }
-h1, h2 { font-family: var(--font-heading); font-weight: 500; letter-spacing: 0; }
-
-/* The look's grays are replaced by the blues of the marsh at dusk. */
+/* The page is always dark, and the look's grays give way to the blues of the marsh at dusk. */
 .page {
-  --background: var(--night);
   --card: var(--panel);
   --popover: #1a263a;
   --secondary: #24334b;
@@ -27,10 +27,17 @@ h1, h2 { font-family: var(--font-heading); font-weight: 500; letter-spacing: 0; 
   --muted-foreground: #a3b0c5;
 }
 
-.page { padding: 0 16px 16px; max-width: 1720px; margin: auto; }
-.masthead { display: flex; flex-wrap: wrap; align-items: center; gap: 8px 16px; min-height: 60px; }
-.masthead h1 { margin: 0 auto 0 0; font-size: 1.6rem; font-style: italic; color: #f6ead0; }
+html, body, .page { background: var(--night); }
+h1, h2 { margin: 0; color: var(--cream); font: 500 1.6rem/1.2 var(--font-heading); letter-spacing: 0; }
+.hint { color: var(--muted-foreground); font-size: 13px; }
+.toasts { --toasts-inset: auto auto 16px 16px; }
 
+/* The frame */
+
+.page { max-width: 1720px; margin: auto; padding: 0 16px 16px; }
+.page > footer { display: flex; flex-wrap: wrap; align-items: center; gap: 8px; margin-top: 16px; }
+.masthead { display: flex; flex-wrap: wrap; align-items: center; gap: 0 16px; min-height: 60px; }
+.masthead h1 { margin-right: auto; font-style: italic; }
 .extras { display: flex; }
 
 .garden {
@@ -41,17 +48,64 @@ h1, h2 { font-family: var(--font-heading); font-weight: 500; letter-spacing: 0; 
 }
 
 .stage { grid-area: stage; position: relative; border-radius: 14px; overflow: hidden; }
-.console { grid-area: console; display: grid; grid-template-columns: 300px minmax(0, 1fr); align-items: center; gap: 12px 24px; padding: 12px 16px; border-radius: 14px; background: var(--panel); }
+.console, .inspector { border-radius: 14px; background: var(--panel); }
 
-.inspector { grid-area: side; display: flex; flex-direction: column; gap: 14px; padding: 16px; overflow-y: auto; border-radius: 14px; background: var(--panel); }
-.inspector :is(h2, h3, p, dl, ul) { margin: 0; }
-.inspector h2 { font-size: 1.6rem; color: #f6ead0; }
-.inspector h3 { font: 600 11.5px var(--font-sans); letter-spacing: 0.07em; text-transform: uppercase; color: var(--muted-foreground); }
+.console {
+  grid-area: console;
+  display: grid;
+  grid-template-columns: 300px minmax(0, 1fr);
+  align-items: center;
+  gap: 12px 24px;
+  padding: 12px 16px;
+}
+
+/* The plot's panel, whose parts are drawn by several files */
+
+.inspector { grid-area: side; display: flex; flex-direction: column; gap: 14px; padding: 16px; overflow-y: auto; }
+.inspector > * { flex: none; }
+.inspector :is(h3, p, dl) { margin: 0; }
 .inspector section { display: grid; gap: 8px; }
 .inspector [role="tabpanel"] { display: grid; gap: 18px; padding: 0; }
-.hint { color: var(--muted-foreground); font-size: 13px; }
-.inspector .packet { justify-content: start; width: 100%; height: auto; padding: 6px 10px; font-weight: 400; white-space: normal; }
 
-.toasts { --toasts-inset: auto auto 16px 16px; }
+.inspector h3 {
+  color: var(--muted-foreground);
+  font: 600 11.5px var(--font-sans);
+  letter-spacing: 0.07em;
+  text-transform: uppercase;
+}
 
-.page > footer { display: flex; flex-wrap: wrap; align-items: center; gap: 8px; margin-top: 16px; }
+.inspector .packet {
+  justify-content: start;
+  width: 100%;
+  height: auto;
+  padding: 6px 10px;
+  font-weight: 400;
+  white-space: normal;
+}
+
+/* Smaller screens */
+
+@media (max-width: 1050px) {
+  .garden {
+    grid-template: "stage stage" auto "console side" auto / minmax(0, 1fr) 340px;
+    height: auto;
+  }
+
+  .masthead { column-gap: 8px; }
+  .masthead h1 { font-size: 1.25rem; }
+  .stage { height: min(64vw, 90dvh); }
+  .console { grid-template-columns: minmax(0, 1fr); align-content: start; }
+}
+
+@media (max-width: 700px) {
+  .page { padding: 0 8px 76px; }
+  .masthead { gap: 4px; min-height: 52px; padding: 4px 0 4px 6px; }
+  .garden { grid-template: "stage" "console" "side" / minmax(0, 1fr); gap: 8px; }
+  .stage { height: calc(60vw + 64px); }
+  .toasts { --toasts-inset: auto 8px 68px 8px; }
+}
+
+/* On an upright phone, the picture stays in sight while the controls scroll under it. */
+@media (max-width: 700px) and (min-height: 640px) {
+  .stage { position: sticky; top: 0; z-index: 1; }
+}

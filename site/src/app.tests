@@ -29,3 +29,17 @@ test "the arrow keys move between plots, and stop at the edge" {
   expect tab.is_focused("Row 3, plot 5: Heron")
   expect tab.texts(css(".mound[aria-pressed=true]")) == ["Heron"]
 }
+
+test "the page fits a phone, a tablet and a laptop" {
+  tab = open_garden()
+  tab.click("Soak")
+  for width in [350, 390, 820, 1280] {
+    tab.resize(width, 800)
+    expect not tab.overflows_horizontally(css("html, .inspector, .console, .calendar"))
+  }
+}
+
+test "no run of clicks, keys and reloads breaks the page" {
+  set_time_limit(120s)
+  open_garden().run_random_steps(60)
+}

@@ -64,7 +64,7 @@ pub view Ledger() {
     <p class="hint">
       "Read down a wind's column to see its chord, at a steady {wind.speed_text(weather.strength)}."
     </p>
-    <data_table.Table table={@table} label="Reeds" empty="Nothing has sprouted yet.">
+    <data_table.Table table={@table} label="Reeds" cards={false} empty="Nothing has sprouted yet.">
       view cell(entry, field) {
         match field {
           "name" => <button class="link" on.click={show(entry.place)}>{entry.name}</button>

@@ -35,3 +35,10 @@
 @media (prefers-reduced-motion: reduce) {
   .ring { animation: none; transform: scale(0.5); opacity: 0.6; }
 }
+
+/* The picture is much smaller on a phone, so its words are drawn larger. */
+@media (max-width: 700px) {
+  .mound text { font-size: 22px; translate: 0 7px; }
+  .song text { font-size: 25px; }
+  .from-hole text { font-size: 20px; }
+}
