@@ -1,0 +1,64 @@
+#!/usr/bin/env node
+// Listens to the built page. A page test can't hear, so this is what shows that the tones on the
+// screen reach the speakers, and that the other reeds' don't.
+import { setTimeout as sleep } from "node:timers/promises";
+import { withPage } from "./support/browser.mjs";
+
+// Whatever the page connects to the speakers also goes to an analyser.
+const tap = `
+  const connect = AudioNode.prototype.connect;
+  AudioNode.prototype.connect = function (target) {
+    window.analyser = new AnalyserNode(this.context, { fftSize: 32768, smoothingTimeConstant: 0 });
+    connect.call(this, analyser);
+    return connect.call(this, target);
+  };
+  window.decibelsAt = hertz => {
+    if (!window.analyser) return -200;
+    const bins = new Float32Array(analyser.frequencyBinCount);
+    analyser.getFloatFrequencyData(bins);
+    return Math.max(bins[Math.round(hertz * analyser.fftSize / analyser.context.sampleRate)], -200);
+  };
+  window.press = name => [...document.querySelectorAll("button, label")]
+    .find(control => (control.ariaLabel ?? control.textContent.trim()) === name)
+    .click();
+`;
+
+// These reeds of the first garden are at 4, 6, 9, 10 and 14 times one low note. None is an
+// overtone of another, so each can be heard to come and go by itself.
+const hertzOf = { Bittern: 135.0, Heron: 202.5, Teal: 303.5, Alder: 337.6, Snipe: 472.5 };
+const audible = -56;
+
+await withPage(tap, async run => {
+  async function waitFor(wanted, look) {
+    let found;
+    for (let tries = 0; tries < 150; tries++) {
+      found = await look();
+      if (found === wanted) return;
+      await sleep(200);
+    }
+    throw new Error(`expected "${wanted}", but found "${found}"`);
+  }
+
+  async function singers() {
+    const levels = await run(`[${Object.values(hertzOf)}].map(decibelsAt)`);
+    return Object.keys(hertzOf).filter((_, index) => levels[index] > audible).join(" ");
+  }
+
+  async function expectAfter(button, reeds) {
+    await run(`press("${button}")`);
+    await waitFor(reeds, singers);
+    console.log(`${button}: ${reeds || "silence"}`);
+  }
+
+  await waitFor(10, () => run(`document.querySelectorAll(".stalk").length`));
+  await run(`press("Gusts")`);
+  await expectAfter("Listen", "Bittern Heron Teal Snipe");
+  await expectAfter("Wind from the northwest", "Bittern Teal Alder Snipe");
+  await run(`press("Alder")`);
+  await expectAfter("Hear this reed alone", "Alder");
+  await expectAfter("Wind from the west", "");
+  await expectAfter("Hear this reed alone", "Bittern Heron Teal Snipe");
+  await expectAfter("Mute", "");
+  await waitFor("suspended", () => run("analyser.context.state"));
+  await expectAfter("Listen", "Bittern Heron Teal Snipe");
+});
