@@ -18,10 +18,10 @@ fn blow(edit synth: Synth, garden: Garden, speed: wind.Speed) {
 
 // The next second of the left channel, made in blocks as the browser asks for them.
 fn next_second(edit synth: Synth, channel: Int = 0) -> List<F64> {
-  var samples = List<F64>(), block = List.filled(240, F32(0.0))
+  var samples = List<F64>(), block = List.filled(120, F32(0.0))
   while samples.size < rate {
     synth.fill(edit block)
-    for frame in 0..120 { samples.push(F64(block[2 * frame + channel])) }
+    for frame in 0..60 { samples.push(F64(block[2 * frame + channel])) }
   }
 
   samples

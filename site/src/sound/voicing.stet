@@ -5,11 +5,10 @@ import ../rules/garden { Garden }
 import ../rules/pipe
 import ../rules/reed { Reed }
 
-pub const harmonic_count = 8
+const harmonic_count = 8
 
 // Each plot has a voice for its stem, and one for each hole.
 const voices_a_plot = 1 + reed.max_holes
-pub const voice_count = bed.plot_count * voices_a_plot
 
 // `harmonics` add up to 1. `pan` runs from 0 on the left to 1 on the right.
 pub data Note {
@@ -42,14 +41,14 @@ fn note_for(tone: Tone, plant: Reed) -> Note {
     loudness: effort * balance,
     harmonics: harmonics_of(plant),
     flutter: 0.7 * (F64(wall.ribs) / 100.0).powi(2),
-    breath: 0.55 - 0.005 * F64(wall.thickness),
+    breath: 0.28 - 0.0025 * F64(wall.thickness),
     pan: 0.15 + 0.175 * F64(bed.column_of(tone.place)),
   }
 }
 
 // A narrow bore keeps more of its overtones, and so does a dry wall. A straight wall has almost
 // none of the even ones.
-pub fn harmonics_of(plant: Reed) -> [F64; harmonic_count] {
+fn harmonics_of(plant: Reed) -> [F64; harmonic_count] {
   wall = plant.seed.wall
   falloff = 0.7 - 0.005 * F64(wall.bore) + 0.0008 * F64(plant.dryness())
   var strengths = [0.0; harmonic_count]

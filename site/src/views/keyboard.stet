@@ -52,7 +52,7 @@ fn why_silent() -> Str {
 
 // A pin stands at a tone's exact pitch, and is taller the harder that tone is blown.
 view Pin(pitch: Pitch, excess: Int) {
-  live top = keys_top - 14.0 - F64(min(excess, 50)) * 0.55
+  live top = keys_top - 14.0 - F64(min(excess, 50)) * 0.5
 
   <g
     class="pin"

@@ -1,4 +1,8 @@
 .marsh { position: absolute; inset: 0; width: 100%; height: 100%; }
+
+/* A layer of its own saves repainting the scenery each time that a reed sways. */
+.marsh { will-change: transform; }
+
 path { stroke-linecap: round; stroke-linejoin: round; }
 .stars { stroke: #fdf3dc; stroke-width: 1.6; opacity: 0.55; }
 .ripples { stroke: #f3c9a8; stroke-width: 1; opacity: 0.16; }

@@ -125,9 +125,13 @@ view Song(tone: Tone, at: layout.Point) {
     transform="translate({at.text()})"
     style.color="hsl({layout.hue_of(tone.pitch)} 90% 80%)"
   >
-    <circle r={18 + min(tone.excess, 40)} fill="url(#halo)"/>
-    <circle class="ring" r="30"/>
-    <circle class="ring late" r="30"/>
+    if tone.hole is none {
+      <circle r={18 + min(tone.excess, 30)} fill="url(#halo)"/>
+      <circle class="ring" r="30"/>
+      <circle class="ring late" r="30"/>
+    } else {
+      <circle r="16" fill="url(#halo)"/>
+    }
     <text x="11" y="-9">{notes.short_name(tone.pitch)}</text>
   </g>
 }
