@@ -1,4 +1,5 @@
 import icons { Icon }
+import site
 import widgets/dialog
 import widgets/toasts
 import widgets/tooltips
@@ -13,7 +14,10 @@ import ./views/keyboard { Chord }
 import ./views/ledger { Ledger }
 import ./views/listen { ListenButton }
 import ./views/scene { Scene }
-import ./views/visit { DamagedLink, ShareButton, VisitBanner }
+import ./views/visit { ShareButton, VisitBanner }
+
+// The site works from any folder.
+const config = site.Config { base: "./" }
 
 // Nothing that has been grown is destroyed without asking.
 claim before tending.clear(_, _) { dialog.confirm returned true }
@@ -23,7 +27,7 @@ view Page() {
   <div class="page dark" on.keydown={commands.press(event)}>
     <Masthead/>
     <main>
-      if tending.is_link_damaged { <DamagedLink/> }
+      <Warnings/>
       <div class="garden">
         <div class="stage">
           <Scene/>
@@ -62,4 +66,17 @@ view Masthead() {
     </div>
   </header>
   if @shows_guide { <Guide on.close={@shows_guide = false}/> }
+}
+
+view Warnings() {
+  if tending.is_link_damaged {
+    <p class="alert warning" role="alert">
+      "That link is damaged or cut short, so this is your own garden."
+    </p>
+  }
+  if tending.is_save_unreadable and not tending.is_visiting {
+    <p class="alert warning" role="alert">
+      "Your saved garden couldn't be read, so here is a new one."
+    </p>
+  }
 }

@@ -22,6 +22,7 @@ live link_text = router.fragment().strip_prefix(visit_prefix).map(text => Text(t
 live visited = if @link_text is some(text) { postcard.read(text) } else { none }
 
 pub live is_visiting = @visited is not none
+pub live is_save_unreadable = @saved.is_unreadable
 pub live is_link_damaged = @link_text is not none and not @is_visiting
 
 // The garden that's shown and heard. Every change below is made to the saved one.

@@ -48,4 +48,16 @@ test "a saved garden that can't be read gives way to a new one" {
   tab.store(:local, "garden", `{"plots":[],"next_number":0}`)
   tab.reload()
   expect tab.count(css(".stalk")) == 10
+  expect tab.texts(css(".alert")) == ["Your saved garden couldn't be read, so here is a new one."]
+  tab.click("Next day")
+  expect tab.count(css(".alert")) == 0
+}
+
+test "when storage is full, the gardener is told, and can go on" {
+  tab = open_garden(pair())
+  tab.set_storage_full(true)
+  tab.click("Pinch the tip")
+  tab.click("Next day")
+  expect tab.screen().contains("Your changes couldn't be saved")
+  expect tab.is_visible("Week 1, day 2") and not tab.is_visible("Pinch the tip")
 }

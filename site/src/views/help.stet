@@ -21,7 +21,9 @@ fn suggestion() -> Str {
 }
 
 pub view Suggestion() {
-  if tending.garden.day == 0 and not tending.garden.reeds().is_empty() {
+  live is_first_day = tending.garden.day == 0 and not tending.garden.reeds().is_empty()
+
+  if @is_first_day and speaker.status != :unavailable {
     <p class="suggestion">{suggestion()}</p>
   }
 }

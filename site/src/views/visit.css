@@ -1,2 +1,1 @@
 .banner { margin: 0; color: var(--gold); font: 1.15rem var(--font-heading); }
-.alert { margin: 0 0 12px; }

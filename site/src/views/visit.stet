@@ -33,12 +33,6 @@ pub view VisitBanner() {
   <button on.click={router.push("#")}>"Go to your own"</button>
 }
 
-pub view DamagedLink() {
-  <p class="alert warning" role="alert">
-    "That link is damaged or cut short, so this is your own garden."
-  </p>
-}
-
 pub view Keepsake(plant: Reed) {
   <section>
     <h3>"Inherited wall"</h3>
