@@ -18,6 +18,9 @@ pub view Care(place: Place, plant: Reed) {
     <section>
       <button on.click={tending.pinch(place)}><Icon name={icons.hand}/>"Pinch the tip"</button>
       <p class="hint">"This stops its growth for good. Until then, even the dew lengthens it."</p>
+      <p id="once-dry" class="hint">
+        "Pinched today, it would dry to {notes.name(dried_if_pinched(plant).pitch())}."
+      </p>
     </section>
   } else {
     <section>
@@ -31,6 +34,11 @@ pub view Care(place: Place, plant: Reed) {
     </section>
   }
   if not plant.holes.is_empty() { <Holes place={place} plant={plant}/> }
+}
+
+fn dried_if_pinched(take plant: Reed) -> Reed {
+  plant.pinch()
+  plant.after_nights(reed.dry_age)
 }
 
 view Watering(place: Place, plant: Reed) {

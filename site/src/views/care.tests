@@ -32,6 +32,7 @@ test "a soak fills the soil, and is forecast to its last night" {
 test "a pinched reed keeps its joints through a reload and the whole season" {
   tab = open_garden(pair())
   tab.click("Soak")
+  expect tab.texts(css("#once-dry")) == ["Pinched today, it would dry to F4 +29¢."]
   tab.click("Pinch the tip")
   tab.reload()
   expect not tab.is_visible("Soak") and not tab.is_visible("Pinch the tip")
