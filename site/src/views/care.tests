@@ -57,3 +57,9 @@ test "wax silences a hole, and peels off again" {
   tab.click("Wax over hole 1")
   expect sung_notes(tab) == ["F4", "F5"]
 }
+
+test "water isn't forecast past the reed's last night of growth" {
+  tab = open_garden(pair(age: 19))
+  tab.click("Soak")
+  expect tab.texts(css(".forecast span")) == ["Its note tomorrow:", "Its note in 2 days:"]
+}

@@ -1,4 +1,4 @@
-import test_tabs { css }
+import test_tabs { becomes_true, css }
 import ../helpers { open_garden, pair }
 
 with test_tabs
@@ -21,4 +21,13 @@ test "the panel says why a reed is silent" {
   tab.click("Wind from the south")
   expect tab.texts(exposure)
     == ["Singing", "gets 5.5 m/s, needs over 3.4 m/s", "It stands open to the south."]
+}
+
+test "the gauge shows the wind that reaches a reed against its threshold, gusts and all" {
+  tab = open_garden(pair())
+  expect tab.attribute(css(".gauge .speed"), "style")?.contains("13%") == true
+  expect tab.attribute(css(".gauge .threshold"), "style")?.contains("34%") == true
+  tab.click("Wind from the south")
+  tab.click("Gusts")
+  expect becomes_true(5s, () => tab.has_text(css("#exposure"), "gets 6."))
 }

@@ -23,3 +23,8 @@ test "a reed's name leads to its plot" {
   tab.click(css(".ledger button", text: "Bittern"))
   expect tab.texts(css("aside h2")) == ["Bittern"] and tab.is_focused("Row 4, plot 1: Bittern")
 }
+
+test "a dry reed is listed at its shrunken length" {
+  tab = open_garden(rules_helpers.flutes([(0, 987)], age: 42))
+  expect tab.texts(css("tbody tr")) == ["Bittern F3 +27¢ N NE E SE S SW W NW 95.4 cm 7 Dry mellow"]
+}
