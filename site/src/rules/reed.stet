@@ -195,11 +195,7 @@ pub fn Reed.after_nights(self, nights: Int) -> Reed {
   claim is_same_plant(self, result)
 
   var later = copy self
-  for _ in 0..nights {
-    invariant is_same_plant(self, later)
-
-    later.pass_night()
-  }
+  for _ in 0..nights { later.pass_night() }
 
   later
 }

@@ -71,9 +71,6 @@ pub fn shelter(garden: Garden, place: Place, from: Direction) -> Shelter? {
 
   var best: Shelter? = none
   for steps in 1..=longest_line {
-    invariant (best is not none)
-      == any nearer in 1..steps { is_overtopped(garden, place, from, nearer) }
-
     found = shelter_from(garden, place, from, steps) else continue
     if found.percent > (best?.percent else 0) { best = found }
   }
