@@ -30,7 +30,8 @@
 html, body, .page { background: var(--night); }
 h1, h2 { margin: 0; color: var(--cream); font: 500 1.6rem/1.2 var(--font-heading); letter-spacing: 0; }
 .hint { color: var(--muted-foreground); font-size: 13px; }
-.toasts { --toasts-inset: auto auto 16px 16px; }
+.toasts { --toasts-inset: 72px 380px auto auto; }
+.confirm h2 { margin-bottom: 8px; }
 
 /* The frame */
 
@@ -92,6 +93,7 @@ main > .alert { margin: 0 0 12px; }
     height: auto;
   }
 
+  .toasts { --toasts-inset: 72px 28px auto auto; }
   .masthead { column-gap: 8px; }
   .masthead h1 { font-size: 1.25rem; }
   .stage { height: min(64vw, 90dvh); }

@@ -50,7 +50,7 @@ view Page() {
 view Masthead() {
   var shows_guide = false
 
-  <header class="masthead">
+  <header id="top" class="masthead">
     <h1>"A Garden of Singing Reeds"</h1>
     if tending.is_visiting { <VisitBanner/> } else { <Calendar/> }
     <div class="extras">

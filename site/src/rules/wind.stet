@@ -90,8 +90,8 @@ pub fn reaching(garden: Garden, place: Place, wind: Wind) -> Speed {
   wind.speed * (100 - cover.percent) / 100
 }
 
-// The wind at one moment, when it's gusting by up to a quarter either way. The periods of the
-// swells have no common measure, so the gusts don't repeat.
+// The wind at one moment, when it's gusting by up to a quarter either way. Two swells of
+// unrelated periods keep the gusts from sounding regular.
 pub fn Wind.gusting(self, seconds: F64) -> Wind {
   swell = 0.16 * (seconds * tau / 7.3).sin() + 0.09 * (seconds * tau / 2.718).sin()
   speed = (F64(@speed) * (1.0 + swell)).round().to_int_clamped(0, max_speed)

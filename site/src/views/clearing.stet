@@ -55,5 +55,7 @@ action ask_to_start_over(fresh: Garden) {
     is_destructive: true,
   ) {
     tending.start_over(fresh)
+    await next_draw()
+    Window.scroll_to("top")
   }
 }
