@@ -26,13 +26,12 @@ Sound needs an https address, or localhost.
 - **A reed sounds when the wind that reaches it passes its threshold, and only then.** Still air is
   silent. The thresholds' values, and the stronger wind that a hole needs, are only tested.
 - **Pinching permanently fixes a reed's joints,** and it never grows again. Nothing that can be done
-  in a garden undoes that or replaces the reed, short of cutting it down.
+  in a garden undoes that or replaces the reed, short of cutting it down or starting over.
 - **Tall plants shelter short ones.** A reed gets less than the whole wind just when a taller one
   stands straight upwind. Which plots are upwind, and how much they take, are only tested.
 - **Walls are inherited.** Each gene of a crossed seed is between its parents', give or take 8 in
   100. That the parents have to be neighbors in seed is only tested.
-- **A growing reed is longer each morning,** and no other reed grows. That water adds to this is only
-  tested.
+- **A night lengthens every growing reed,** and no other. That water adds to this is only tested.
 - **Cutting a reed and starting over happen only after a yes** in a dialog. This proof rests on
   Stet's experimental model of a page.
 

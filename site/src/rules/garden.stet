@@ -136,6 +136,11 @@ pub fn Garden.discard_seed(edit self, seed: Seed) {
 
 pub fn Garden.pass_night(edit self, luck: Int) {
   claim @day == old @day + 1 and @tin == old @tin
+  claim every place in 0..plot_count {
+    if old @plots[place] is :standing(was) and @plots[place] is :standing(now) {
+      (now.green_length > was.green_length) == was.is_growing()
+    }
+  }
 
   var rng = random.new(luck)
   for place in 0..plot_count {

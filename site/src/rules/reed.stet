@@ -65,11 +65,18 @@ pub spec fn is_same_plant(before: Reed, after: Reed) -> Bool {
   after.number == before.number
     and after.seed == before.seed
     and after.green_length >= before.green_length
+    and after.age >= before.age
     and if before.is_pinched {
       after.is_pinched
         and after.joints() == before.joints()
         and after.green_length == before.green_length
     }
+}
+
+// Drying can shorten a pinched stem, but nothing can lengthen it.
+pub proof fn pinched_is_never_longer(before: Reed, after: Reed) {
+  require before.is_pinched and is_same_plant(before, after)
+  claim after.length() <= before.length()
 }
 
 // The length and the age are for planting a garden that's already under way.
