@@ -8,7 +8,7 @@ import { extname, join } from "node:path";
 
 const contentTypes = { ".html": "text/html", ".js": "text/javascript", ".mjs": "text/javascript" };
 
-function serve(folder, port) {
+function serve(folder) {
   return createServer((request, response) => {
     const path = new URL(request.url, "http://localhost").pathname.replace(/\/$/, "/index.html");
     try {
@@ -18,7 +18,7 @@ function serve(folder, port) {
     } catch {
       response.writeHead(404).end();
     }
-  }).listen(port, "127.0.0.1");
+  }).listen(0, "127.0.0.1");
 }
 
 // Returns a function that sends one command of the DevTools protocol, and waits for its answer.
@@ -40,8 +40,9 @@ function connect(chromium) {
 // Opens the page, with `prelude` run before its own script. `use` is given a function that
 // evaluates JavaScript there, as if a person had just clicked.
 export async function withPage(prelude, use) {
-  const { SITE, PORT, CHROME_PATH } = process.env;
-  const server = serve(SITE, PORT);
+  const { SITE, CHROME_PATH } = process.env;
+  const server = serve(SITE);
+  await once(server, "listening");
   const profile = mkdtempSync(join(tmpdir(), "reeds-"));
   const flags = ["--headless", "--no-sandbox", "--mute-audio", "--remote-debugging-pipe", "--window-size=1280,900"];
   const chromium = spawn(CHROME_PATH ?? "chromium", [...flags, `--user-data-dir=${profile}`], {
@@ -55,7 +56,7 @@ export async function withPage(prelude, use) {
     const { sessionId } = await send("Target.attachToTarget", { targetId, flatten: true });
     await send("Page.enable", {}, sessionId);
     await send("Page.addScriptToEvaluateOnNewDocument", { source: prelude }, sessionId);
-    await send("Page.navigate", { url: `http://127.0.0.1:${PORT}/` }, sessionId);
+    await send("Page.navigate", { url: `http://127.0.0.1:${server.address().port}/` }, sessionId);
     await use(async expression => {
       const options = { expression, userGesture: true, returnByValue: true, awaitPromise: true };
       const { result, exceptionDetails } = await send("Runtime.evaluate", options, sessionId);
