@@ -9,29 +9,50 @@ import ./wind { Wind }
 pub data Tone { place: Place, hole: Size?, pitch: Pitch, excess: Int }
 
 // A tone comes from one standing stem, has the pitch of that stem or of an open hole in it, and
-// sounds only if the wind that reaches the stem passes its threshold.
-spec fn is_earned(tone: Tone, garden: Garden, blowing: Wind) -> Bool {
+// sounds only if the wind that reaches the stem passes its threshold. A hole has one of its own.
+pub spec fn is_earned(tone: Tone, garden: Garden, blowing: Wind) -> Bool {
   garden.plots[tone.place] is :standing(plant)
     and comes_from(tone, plant, wind.reaching(garden, tone.place, blowing))
 }
 
 spec fn comes_from(tone: Tone, plant: Reed, speed: Int) -> Bool {
   speed > wind.threshold(plant) and match tone.hole {
-    none => tone.pitch == plant.pitch()
+    none => tone.pitch == plant.pitch() and tone.excess == speed - wind.threshold(plant)
     some(index) => index < plant.holes.size
       and not plant.holes[index].is_waxed
+      and speed > wind.hole_threshold(plant)
       and tone.pitch == plant.hole_pitch(index)
+      and tone.excess == speed - wind.hole_threshold(plant)
+  }
+}
+
+// The stem is heard if the wind passes its threshold, and each open hole if it passes a hole's.
+spec fn is_fully_heard(sounding: [Tone], place: Place, plant: Reed, speed: Int) -> Bool {
+  is_stem_heard = any tone in sounding { tone.place == place and tone.hole is none }
+  are_holes_heard = every index, hole in plant.holes {
+    hole.is_waxed or any tone in sounding { tone.place == place and tone.hole == index }
+  }
+
+  (speed <= wind.threshold(plant) or is_stem_heard)
+    and (speed <= wind.hole_threshold(plant) or are_holes_heard)
+}
+
+// No stem and no hole sounds twice.
+pub spec fn has_no_double(sounding: [Tone]) -> Bool {
+  every later, second in sounding {
+    every first in sounding[..later] { first.place != second.place or first.hole != second.hole }
   }
 }
 
 pub fn tones(garden: Garden, blowing: Wind) -> List<Tone> {
+  claim never panics
   claim every tone in result { is_earned(tone, garden, blowing) }
+  claim has_no_double(result)
 
-  // No reed is left out, either.
+  // Nothing is left out, either.
   claim every place in 0..plot_count {
-    if garden.plots[place] is :standing(plant)
-        and wind.reaching(garden, place, blowing) > wind.threshold(plant) {
-      any tone in result { tone.place == place and tone.hole is none }
+    if garden.plots[place] is :standing(plant) {
+      is_fully_heard(result, place, plant, wind.reaching(garden, place, blowing))
     }
   }
 
@@ -49,7 +70,8 @@ pub fn tones(garden: Garden, blowing: Wind) -> List<Tone> {
 
 fn tones_of(plant: Reed, place: Place, speed: Int) -> List<Tone> {
   claim every tone in result { tone.place == place and comes_from(tone, plant, speed) }
-  claim if speed > wind.threshold(plant) { result.size > 0 and result[0].hole is none }
+  claim has_no_double(result)
+  claim is_fully_heard(result, place, plant, speed)
 
   excess = speed - wind.threshold(plant)
   if excess <= 0 { return [] }
@@ -65,5 +87,9 @@ fn tones_of(plant: Reed, place: Place, speed: Int) -> List<Tone> {
 
 // The places of the reeds that sound.
 pub fn singers(sounding: [Tone]) -> List<Place> {
+  claim every place: Place {
+    result.has(place) == any tone in sounding { tone.place == place and tone.hole is none }
+  }
+
   sounding.filter(tone => tone.hole is none).map(tone => tone.place)
 }

@@ -29,6 +29,23 @@ test "a hole speaks in a stronger wind, unless it's waxed" {
   expect tones(garden, west(150)).map(tone => tone.pitch) == [171_500]
 }
 
+test "at every speed, the stem and each open hole sound once or not at all" {
+  var plant = Reed(0, Seed.wild(:flute), length: long_flute)
+  for height in [487, 237, 687] { plant.bore_hole(height) }
+  plant.set_wax(each(0..3), true)
+  open = plant.holes.map(hole => not hole.is_waxed)
+  for speed in 0..=wind.max_speed {
+    pitches = tones(Garden([(19, plant)]), west(speed)).map(tone => tone.pitch)
+    var expected = List<Pitch>()
+    if speed > 42 { expected.push(171_500) }
+    for index, pitch in [343_000, 686_000, 245_000] {
+      if speed > 60 and open[index] { expected.push(pitch) }
+    }
+
+    expect pitches == expected
+  }
+}
+
 test "a dry stem sings, and a seed or a cut one doesn't" {
   var garden = flutes([(0, 400), (5, 400)], age: reed.dry_age)
   garden.sow_wild(10, :flute)
