@@ -55,6 +55,9 @@ pub type Reed {
   claim @holes.size <= max_holes
   claim every hole in @holes { lowest_hole <= hole.height <= @green_length - tip_margin }
   claim every method { is_same_plant(old self, self) }
+  claim every method except [bore_hole, set_wax] { @holes == old @holes }
+  claim every method except [pinch] { @is_pinched == old @is_pinched }
+  claim every method except [pass_night] { @age == old @age and @green_length == old @green_length }
 
 pub Reed is Json
 pub Reed is Bytes
@@ -66,11 +69,25 @@ pub spec fn is_same_plant(before: Reed, after: Reed) -> Bool {
     and after.seed == before.seed
     and after.green_length >= before.green_length
     and after.age >= before.age
+    and keeps_holes(before, after)
     and if before.is_pinched {
       after.is_pinched
         and after.joints() == before.joints()
         and after.green_length == before.green_length
     }
+}
+
+// A hole never closes or moves, though it may be waxed. A dry stem gets no new one.
+spec fn keeps_holes(before: Reed, after: Reed) -> Bool {
+  after.holes.size >= before.holes.size
+    and (before.age < dry_age or after.holes.size == before.holes.size)
+    and every index, hole in before.holes { after.holes[index].height == hole.height }
+}
+
+// So what holds across each change to a reed holds across any number of them.
+pub proof fn stays_the_same_plant(first: Reed, second: Reed, third: Reed) {
+  require is_same_plant(first, second) and is_same_plant(second, third)
+  claim is_same_plant(first, third)
 }
 
 // Drying can shorten a pinched stem, but nothing can lengthen it.
@@ -156,7 +173,6 @@ pub fn Reed.pinch(edit self) {
 // a note.
 pub fn Reed.pass_night(edit self) {
   claim (@green_length > old @green_length) == old @is_growing()
-  claim @holes == old @holes
 
   if @is_growing() {
     drunk = min(@water, sips_a_night)
@@ -186,6 +202,7 @@ fn lengthened(length: Length, sips: Int) -> Length {
 // A beetle gives up if the stem is dry or full of holes, or if there's no room at that height.
 pub fn Reed.bore_hole(edit self, height: Int) {
   claim identical(self, Reed { ..old self, holes: @holes })
+  claim @holes == old @holes or @holes == old @holes + [Hole { height, is_waxed: false }]
 
   if @age == dry_age or @holes.size == max_holes { return }
   if not (lowest_hole <= height <= @green_length - tip_margin) { return }
@@ -194,7 +211,19 @@ pub fn Reed.bore_hole(edit self, height: Int) {
 }
 
 pub fn Reed.set_wax(edit self, index: Size, is_waxed: Bool) {
+  claim is_rewaxed(old self, self, index, is_waxed)
+
   if index < @holes.size { @holes[index].is_waxed = is_waxed }
+}
+
+// The hole at `index` has its wax put on or taken off, and nothing else changes.
+pub spec fn is_rewaxed(before: Reed, after: Reed, index: Size, is_waxed: Bool) -> Bool {
+  after.holes.size == before.holes.size
+    and (after.age, after.green_length) == (before.age, before.green_length)
+    and (after.water, after.is_pinched) == (before.water, before.is_pinched)
+    and every other, hole in before.holes {
+      after.holes[other] == if other == index { Hole { ..hole, is_waxed } } else { hole }
+    }
 }
 
 // The reed as it will be, if it's left alone and no beetle comes.
