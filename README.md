@@ -43,16 +43,36 @@ Sound needs an https address, or localhost.
 - **All that the page shows:** the picture, the keyboard, the forecasts and the table.
 - Drying, beetles, the news, saving, two tabs at once, and links.
 
+## The figures
+
+The brief gives none, so these are the rules that the tests hold the code to. Lengths are in
+millimeters, winds in tenths of a meter a second, and genes run from 0 to 100. Each division rounds
+down, and is done where it's written.
+
+| | |
+|-|-|
+| Bore's width | 8 + bore / 5 |
+| Pitch, in thousandths of a hertz | 343,000,000 / (2 × (length + width × 3 / 5)). For a hole, the length is its height |
+| Growth | A sprout is 160 long. Each sip adds length / 64, up to 1400 |
+| Water | The soil holds 24 sips. A growing reed drinks up to 8 a night, and gets one more from the dew |
+| Joints | The green stem's length / (100 + bore / 2), so drying doesn't change them |
+| Dryness, from 0 to 100 | (age − 28) × 100 / 14, from 28 days old to 42 |
+| Shrinking, in thousandths | (60 − thickness / 2) × dryness / 100. That's 6% in the end for the thinnest wall, and 1% for the thickest. A length or a hole's height is then its green one × (1000 − shrinking) / 1000 |
+| A stem's threshold | 14 + length / 60 + thickness / 7 + bore / 14 − dryness / 25 |
+| A hole's threshold | Its stem's + 18 |
+| Shelter, in percent | A taller reed straight upwind gives 45 + its lead in length / 6, but at most 75, and then 6 less for each plot between them. Only the best shelter counts |
+| The wind that reaches a reed | The wind × (100 − shelter) / 100 |
+| Gusts | Up to a quarter of the wind either way, and never past the strongest wind, which is 150 |
+| Beetles | One tries a stem on 50 − thickness × 2 / 5 nights in 1000, at 30 to 85% of its green length. A hole has to be at least 120 up, and 40 from the tip and from any other hole |
+
 ## What was decided where the brief is silent
 
 - Days pass only when you ask, and never while the page is closed.
 - A stem is an open pipe, whose pitch is 343 m/s over twice its length, with a small correction for
-  its bore. It sprouts at 16 cm, and can reach 140.
-- Each sip of water adds a sixty-fourth to a stem. It drinks up to eight a night, and gets one more
-  from the dew, so only a pinch holds a young reed's note.
+  its bore.
+- The dew alone makes a reed grow, so only a pinch holds a young reed's note.
 - A reed is in seed from its 14th day, and stops growing at its 21st. From its 28th to its 42nd it
-  dries and shrinks by 1 to 6%, even if it was pinched, and its note rises. Then it stands until
-  it's cut.
+  dries and shrinks, even if it was pinched, and its note rises. Then it stands until it's cut.
 - A living stem can get three beetle holes. Wax silences one, and peels off again.
 - The tin holds twelve seeds, and wild seed never runs out.
 - The chord is worked out ten times a second in a gusting wind. A tone that has ended fades for

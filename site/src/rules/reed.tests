@@ -1,4 +1,5 @@
 import json
+import ./helpers { shaped }
 
 // Its bore is 23 mm wide, and its joints are 137 mm apart.
 fn flute(length: Length, age: Age = 0) -> Reed {
@@ -50,6 +51,48 @@ test "a reed grows for three weeks, rests for one and dries for two" {
 test "drying shortens a thin wall more than a thick one" {
   expect Reed(0, Seed.wild(:shiver), length: 1000, age: dry_age).length() == 950
   expect Reed(0, Seed.wild(:horn), length: 1000, age: dry_age).length() == 975
+}
+
+fn joints_of(length: Length, bore: wall.Gene, age: Age) -> Int {
+  shaped(length, bore, 0, age: age).joints()
+}
+
+// These tables were worked out by hand from README.md's figures.
+test joints_of {
+  160, 100, 0  => 1
+  299, 1, 0    => 2
+  300, 1, 0    => 3
+  300, 2, 0    => 2
+  300, 0, 42   => 3
+  1349, 100, 0 => 8
+  1350, 100, 0 => 9
+  1400, 0, 42  => 14
+}
+
+fn length_of_a_meter(thickness: wall.Gene, age: Age) -> Int {
+  shaped(1000, 50, thickness, age: age).length()
+}
+
+test length_of_a_meter {
+  0, 28   => 1000
+  0, 29   => 996
+  0, 35   => 970
+  0, 41   => 945
+  0, 42   => 940
+  51, 42  => 965
+  100, 29 => 1000
+  100, 35 => 995
+  100, 42 => 990
+}
+
+test "the narrowest bore adds 4 mm to a pipe, and the widest 16" {
+  expect shaped(496, 0, 50).pitch() == 343_000 and shaped(484, 100, 50).pitch() == 343_000
+}
+
+test "a hole's note rises as its stem dries" {
+  var reed = shaped(1000, 0, 0)
+  reed.bore_hole(528)
+  expect reed.hole_pitch(0) == 322_368 and reed.after_nights(dry_age).hole_pitch(0) == 343_000
 }
 
 test "a hole keeps its note while the stem grows past it" {

@@ -1,7 +1,48 @@
-import ./helpers { flutes }
+import ./helpers { flutes, shaped }
+import ./wall
 
 // The places round plot 7, clockwise from the north.
 const around: List<Place> = [2, 3, 8, 13, 12, 11, 6, 1]
+
+fn thresholds(
+  length: reed.Length,
+  bore: wall.Gene,
+  thickness: wall.Gene,
+  age: reed.Age,
+) -> (Int, Int) {
+  plant = shaped(length, bore, thickness, age: age)
+  (threshold(plant), hole_threshold(plant))
+}
+
+// These tables were worked out by hand from README.md's figures.
+test thresholds {
+  179, 13, 6, 0     => (16, 34)
+  180, 13, 6, 0     => (17, 35)
+  179, 14, 6, 0     => (17, 35)
+  179, 13, 7, 0     => (17, 35)
+  1400, 100, 100, 0 => (58, 76)
+  650, 0, 0, 31     => (24, 42)
+  650, 0, 0, 32     => (23, 41)
+  600, 0, 0, 42     => (19, 37)
+  160, 0, 0, 42     => (12, 30)
+}
+
+fn percent_taken(lead: Int, plots_between: Int) -> Int? {
+  shelter(flutes([(3 - plots_between, 300 + lead), (4, 300)]), 4, :west)?.percent
+}
+
+test percent_taken {
+  -1, 0   => none
+  0, 0    => none
+  1, 0    => 45
+  5, 0    => 45
+  6, 0    => 46
+  179, 0  => 74
+  180, 0  => 75
+  1100, 0 => 75
+  1100, 1 => 69
+  1, 3    => 27
+}
 
 test "a tall reed shelters its neighbor from one direction only" (side: Direction) {
   garden = flutes([(7, 300), (around[Int(side)], 900)])
