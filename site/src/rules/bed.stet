@@ -13,6 +13,9 @@ pub fn row_of(place: Place) -> Int { place / columns }
 // The plot that's this far east and south of `place`, or none if that's off the bed.
 pub fn offset(place: Place, east: Int, south: Int) -> Place? {
   proved require east.abs() <= columns and south.abs() <= columns
+  claim every other: Place {
+    (result == other) == (other % 5 == place % 5 + east and other / 5 == place / 5 + south)
+  }
 
   (column, row) = (column_of(place) + east, row_of(place) + south)
   if 0 <= column < columns and 0 <= row < rows { row * columns + column } else { none }
@@ -20,6 +23,11 @@ pub fn offset(place: Place, east: Int, south: Int) -> Place? {
 
 // Plots are neighbors if they share a side or a corner.
 pub fn are_neighbors(a: Place, b: Place) -> Bool {
+  claim result
+    == (a != b and any east in -1..=1 {
+      any south in -1..=1 { offset(a, east, south) == b }
+    })
+
   a != b and (column_of(a) - column_of(b)).abs() <= 1 and (row_of(a) - row_of(b)).abs() <= 1
 }
 

@@ -11,6 +11,10 @@ const speed_of_sound = 343_000
 pub fn pitch_of(length_mm: Int, bore_mm: Int) -> Pitch {
   proved require 1 <= length_mm <= 2000 and 0 <= bore_mm <= 50
 
+  // Pitch times wavelength is 343 m/s, to within a thousandth of a hertz.
+  spec wave_mm = 2 * (length_mm + bore_mm * 3 / 5)
+  claim result * wave_mm <= 343_000_000 < (result + 1) * wave_mm
+
   speed_of_sound * 1000 / (2 * (length_mm + bore_mm * 3 / 5))
 }
 

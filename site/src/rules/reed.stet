@@ -96,6 +96,12 @@ pub proof fn pinched_is_never_longer(before: Reed, after: Reed) {
   claim after.length() <= before.length()
 }
 
+// Once a stem has stopped growing, its note can only rise.
+pub proof fn drying_never_lowers(before: Reed, after: Reed) {
+  require is_same_plant(before, after) and after.green_length == before.green_length
+  claim after.pitch() >= before.pitch()
+}
+
 // The length and the age are for planting a garden that's already under way.
 pub fn Reed.new(number: Size, seed: Seed, length: Length = sprout_length, age: Age = 0) -> Reed {
   Reed { number, seed, green_length: length, age }
@@ -139,16 +145,25 @@ pub fn Reed.height_now(self, green_height: Int) -> Int {
 
 pub fn Reed.length(self) -> Int {
   claim 150 <= result <= @green_length
+  claim if @age <= 28 { result == @green_length }
+  claim if @age == 42 {
+    @green_length * 94 / 100 <= result <= @green_length * 99 / 100
+  }
 
   @height_now(@green_length)
 }
 
-pub fn Reed.pitch(self) -> Pitch { pipe.pitch_of(@length(), @seed.wall.bore_mm()) }
+pub fn Reed.pitch(self) -> Pitch {
+  claim result == pipe.pitch_of(@length(), 8 + @seed.wall.bore / 5)
+
+  pipe.pitch_of(@length(), @seed.wall.bore_mm())
+}
 
 // The air below a hole sounds as a shorter pipe does.
 pub fn Reed.hole_pitch(self, index: Size) -> Pitch {
   require index < @holes.size
   claim result > @pitch()
+  claim result == pipe.pitch_of(@height_now(@holes[index].height), 8 + @seed.wall.bore / 5)
 
   height = @height_now(@holes[index].height)
   proof pipe.longer_is_lower(height, @length(), @seed.wall.bore_mm())
@@ -157,12 +172,25 @@ pub fn Reed.hole_pitch(self, index: Size) -> Pitch {
 
 // Only a growing reed takes water, and the soil holds just so much.
 pub fn Reed.pour(edit self, sips: Water) {
+  claim is_watered(old self, self, sips)
+
   if @is_growing() { @water = min(@water + sips, max_water) }
 }
 
+pub spec fn is_watered(before: Reed, after: Reed, sips: Water) -> Bool {
+  water = if before.is_growing() { min(before.water + sips, 24) } else { before.water }
+  after == Reed { ..before, water }
+}
+
+// A pinch stops a growing reed at the length that it has, and does nothing to any other.
+pub spec fn is_stopped(before: Reed, after: Reed) -> Bool {
+  not after.is_growing()
+    and after
+      == if before.is_growing() { Reed { ..before, is_pinched: true, water: 0 } } else { before }
+}
+
 pub fn Reed.pinch(edit self) {
-  claim not @is_growing() and @green_length == old @green_length
-  claim if old @is_growing() { @is_pinched }
+  claim is_stopped(old self, self)
 
   if not @is_growing() { return }
   @is_pinched = true
@@ -173,6 +201,7 @@ pub fn Reed.pinch(edit self) {
 // a note.
 pub fn Reed.pass_night(edit self) {
   claim (@green_length > old @green_length) == old @is_growing()
+  claim is_a_night_older(old self, self)
 
   if @is_growing() {
     drunk = min(@water, sips_a_night)
@@ -184,8 +213,34 @@ pub fn Reed.pass_night(edit self) {
   if not @is_growing() { @water = 0 }
 }
 
+// A growing reed drinks up to eight sips and the dew, and any other keeps its length.
+pub spec fn is_a_night_older(before: Reed, after: Reed) -> Bool {
+  drunk = min(before.water, 8)
+  sips = if before.is_growing() { drunk + 1 } else { 0 }
+  after.green_length == length_after(before.green_length, sips)
+    and after.water == (if after.is_growing() { before.water - drunk } else { 0 })
+    and after.age == min(before.age + 1, 42)
+    and after.is_pinched == before.is_pinched
+}
+
+spec fn length_after(length: Length, sips: Int) -> Int {
+  claim length <= result <= 1400
+
+  if sips <= 0 { return length }
+  earlier = length_after(length, sips - 1)
+  min(earlier + earlier / 64, 1400)
+}
+
+// No sip is wasted, until the stem has its full length.
+pub proof fn more_water_is_longer(length: Length, fewer: Int, more: Int) {
+  require 0 <= fewer < more
+  claim length_after(length, more) > length_after(length, fewer)
+    or length_after(length, more) == 1400
+}
+
 // Each sip adds a sixty-fourth, which lowers the note by about a quarter of a semitone.
 fn lengthened(length: Length, sips: Int) -> Length {
+  claim result == length_after(length, sips)
   claim result >= length
   claim if sips > 0 and length < max_length { result > length }
 

@@ -41,7 +41,12 @@ pub fn threshold(plant: Reed) -> Int {
   14 + plant.length() / 60 + wall.thickness / 7 + wall.bore / 14 - plant.dryness() / 25
 }
 
-pub fn hole_threshold(plant: Reed) -> Int { threshold(plant) + 18 }
+// A hole needs more wind than its stem, but none needs more than there can be.
+pub fn hole_threshold(plant: Reed) -> Int {
+  claim threshold(plant) < result < max_speed
+
+  threshold(plant) + 18
+}
 
 // Whether a taller reed stands this many plots upwind of the one at `place`.
 pub spec fn is_overtopped(garden: Garden, place: Place, from: Direction, steps: Int) -> Bool {
@@ -49,6 +54,28 @@ pub spec fn is_overtopped(garden: Garden, place: Place, from: Direction, steps: 
     and bed.offset(place, from.eastward * steps, from.southward * steps) is some(upwind)
     and garden.plots[upwind] is :standing(other)
     and other.length() > plant.length()
+}
+
+// The percentage of the wind that the reed at `other` would take from the one at `place`. It's 0
+// unless that one is taller, and stands in a straight line upwind. This goes by rows and columns,
+// and not by stepping across the bed as the code does.
+spec fn share_taken(garden: Garden, place: Place, from: Direction, other: Place) -> Int {
+  (east, south) = (other % 5 - place % 5, other / 5 - place / 5)
+  is_upwind = match from {
+    :north => east == 0 and south < 0
+    :northeast => east > 0 and south == -east
+    :east => east > 0 and south == 0
+    :southeast => east > 0 and south == east
+    :south => east == 0 and south > 0
+    :southwest => east < 0 and south == -east
+    :west => east < 0 and south == 0
+    :northwest => east < 0 and south == east
+  }
+
+  (:standing(short), :standing(tall)) = (garden.plots[place], garden.plots[other]) else return 0
+  if not is_upwind or tall.length() <= short.length() { return 0 }
+  plots_between = max(east.abs(), south.abs()) - 1
+  min(45 + (tall.length() - short.length()) / 6, 75) - 6 * plots_between
 }
 
 // A reed's shelter grows with its lead in height, and fades with distance.
@@ -68,6 +95,10 @@ fn shelter_from(garden: Garden, place: Place, from: Direction, steps: Int) -> Sh
 pub fn shelter(garden: Garden, place: Place, from: Direction) -> Shelter? {
   claim (result is not none)
     == any steps in 1..=longest_line { is_overtopped(garden, place, from, steps) }
+  claim if result is some(cover) { cover.percent == share_taken(garden, place, from, cover.by) }
+  claim every other: Place {
+    share_taken(garden, place, from, other) <= (result?.percent else 0)
+  }
 
   var best: Shelter? = none
   for steps in 1..=longest_line {
@@ -85,6 +116,10 @@ pub fn reaching(garden: Garden, place: Place, wind: Wind) -> Speed {
   }
 
   claim if is_sheltered and wind.speed > 0 { result < wind.speed } else { result == wind.speed }
+  claim result == wind.speed * (100 - (shelter(garden, place, wind.from)?.percent else 0)) / 100
+
+  // However deep its shelter, a reed gets a quarter of the wind.
+  claim result >= wind.speed / 4
 
   cover = shelter(garden, place, wind.from) else return wind.speed
   wind.speed * (100 - cover.percent) / 100
