@@ -30,6 +30,16 @@ spec fn keeps_reed(before: Plot, after: Plot) -> Bool {
   if before is :standing(was) { after is :standing(now) and reed.is_same_plant(was, now) }
 }
 
+// Only this plot may differ, and the tin and the date are as they were.
+spec fn changes_only(place: Place, before: Garden, after: Garden) -> Bool {
+  after.tin == before.tin and keeps_other_plots(place, before, after)
+}
+
+spec fn keeps_other_plots(place: Place, before: Garden, after: Garden) -> Bool {
+  (after.day, after.next_number) == (before.day, before.next_number)
+    and every other in 0..plot_count { other == place or after.plots[other] == before.plots[other] }
+}
+
 // A garden with these reeds in these places, and every other plot bare.
 pub fn Garden.new(reeds: [(Place, Reed)]) -> Garden {
   var plots = List.filled(plot_count, Plot.bare), next_number = 0
@@ -42,6 +52,11 @@ pub fn Garden.new(reeds: [(Place, Reed)]) -> Garden {
 }
 
 pub fn Garden.reed_at(self, place: Place) -> Reed? {
+  claim match result {
+    some(plant) => @plots[place] == :standing(plant)
+    none => @plots[place] is not :standing(_)
+  }
+
   if @plots[place] is :standing(plant) { plant } else { none }
 }
 
@@ -60,13 +75,22 @@ pub fn Garden.deepest(self) -> Reed? {
 }
 
 pub fn Garden.sow_wild(edit self, place: Place, kind: Wild) {
+  claim changes_only(place, old self, self)
+  claim @plots[place]
+    == if old @plots[place] is :bare { Plot.sown(Seed.wild(kind)) } else { old @plots[place] }
+
   if @plots[place] is :bare { @plots[place] = :sown(Seed.wild(kind)) }
 }
 
 // A seed leaves the tin only by going into the ground.
 pub fn Garden.sow_saved(edit self, place: Place, seed: Seed) {
-  claim identical(self, old self)
-    or (@plots[place] == :sown(seed) and old @tin.has(seed) and @tin.size == old @tin.size - 1)
+  claim if old @plots[place] is :bare and old @tin.has(seed) {
+    @plots[place] == :sown(seed)
+      and is_permutation(@tin + [seed], old @tin)
+      and keeps_other_plots(place, old self, self)
+  } else {
+    identical(self, old self)
+  }
 
   if @plots[place] is not :bare { return }
   index = @tin.find(seed) else return
@@ -74,28 +98,60 @@ pub fn Garden.sow_saved(edit self, place: Place, seed: Seed) {
 }
 
 pub fn Garden.pour(edit self, place: Place, sips: Water) {
+  claim changes_only(place, old self, self)
+  claim if old @plots[place] is :standing(was) {
+    @plots[place] is :standing(now) and reed.is_watered(was, now, sips)
+  } else {
+    @plots[place] == old @plots[place]
+  }
+
   if edit @plots[place] is :standing(plant) { plant.pour(sips) }
 }
 
+// The reed in this plot has stopped growing, and nothing else has changed.
+pub spec fn is_pinch_of(place: Place, before: Garden, after: Garden) -> Bool {
+  changes_only(place, before, after)
+    and if before.plots[place] is :standing(was) {
+      after.plots[place] is :standing(now) and reed.is_stopped(was, now)
+    } else {
+      after.plots[place] == before.plots[place]
+    }
+}
+
 pub fn Garden.pinch(edit self, place: Place) {
+  claim is_pinch_of(place, old self, self)
+
   if edit @plots[place] is :standing(plant) { plant.pinch() }
 }
 
 pub fn Garden.set_wax(edit self, place: Place, hole: Size, is_waxed: Bool) {
+  claim changes_only(place, old self, self)
+  claim if old @plots[place] is :standing(was) {
+    @plots[place] is :standing(now) and reed.is_rewaxed(was, now, hole, is_waxed)
+  } else {
+    @plots[place] == old @plots[place]
+  }
+
   if edit @plots[place] is :standing(plant) { plant.set_wax(hole, is_waxed) }
 }
 
 // Cuts down or digs up what's in one plot, and touches no other.
 pub fn Garden.clear(edit self, place: Place) {
-  claim every other in 0..plot_count {
-    @plots[other] == if other == place { Plot.bare } else { old @plots[other] }
-  }
+  claim @plots[place] is :bare and changes_only(place, old self, self)
 
   @plots[place] = :bare
 }
 
 // Both parents have to be in seed, and the father is a neighbor or the mother herself.
 pub fn Garden.can_cross(self, mother: Place, father: Place) -> Bool {
+  claim result
+    == (@plots[mother] is :standing(first)
+      and first.age >= 14
+      and @plots[father] is :standing(second)
+      and second.age >= 14
+      and (mother % 5 - father % 5).abs() <= 1
+      and (mother / 5 - father / 5).abs() <= 1)
+
   (mother == father or bed.are_neighbors(mother, father))
     and (@reed_at(mother)?.is_in_seed() else false)
     and (@reed_at(father)?.is_in_seed() else false)
@@ -105,8 +161,9 @@ pub fn Garden.is_tin_full(self) -> Bool { @tin.size == tin_size }
 
 // Returns false if the two can't be crossed, or if the tin is full.
 pub fn Garden.save_seed(edit self, mother: Place, father: Place, luck: Int) -> Bool {
-  claim result == (old @can_cross(mother, father) and not old @is_tin_full())
+  claim result == (old @can_cross(mother, father) and old @tin.size < 12)
   claim if not result { identical(self, old self) }
+  claim identical(self, Garden { ..old self, tin: @tin })
   claim if result {
     @tin.size == old @tin.size + 1
       and @tin[..@tin.size - 1] == old @tin
@@ -125,22 +182,42 @@ pub fn Garden.save_seed(edit self, mother: Place, father: Place, luck: Int) -> B
 
 // Keeps a seed from a friend's reed. Returns false if the tin is full.
 pub fn Garden.accept_gift(edit self, gift: Wall) -> Bool {
+  claim result == (old @tin.size < 12)
+  claim @tin == if result { old @tin + [Seed { wall: gift, origin: :gift }] } else { old @tin }
+  claim identical(self, Garden { ..old self, tin: @tin })
+
   if @is_tin_full() { return false }
   @tin.push(Seed { wall: gift, origin: :gift })
   true
 }
 
+// Throws away one seed, even if the tin has another just like it.
 pub fn Garden.discard_seed(edit self, seed: Seed) {
+  claim if old @tin.has(seed) { is_permutation(@tin + [seed], old @tin) } else { @tin == old @tin }
+  claim identical(self, Garden { ..old self, tin: @tin })
+
   if @tin.find(seed) is some(index) { _ = @tin.remove(index) }
+}
+
+// Overnight a seed sprouts with the wall that it had, and a reed lengthens just if it's growing. A
+// beetle may open one new hole in it, and the old ones keep their wax.
+spec fn is_next_morning(before: Plot, after: Plot) -> Bool {
+  match before {
+    :bare => after is :bare
+    :sown(seed) => after is :standing(sprout) and sprout == Reed(sprout.number, seed)
+    :standing(was) => after is :standing(now)
+      and reed.is_a_night_older(was, now)
+      and (now.green_length > was.green_length) == was.is_growing()
+      and was.holes.size <= now.holes.size <= was.holes.size + 1
+      and every index, hole in now.holes {
+        if index < was.holes.size { hole == was.holes[index] } else { not hole.is_waxed }
+      }
+  }
 }
 
 pub fn Garden.pass_night(edit self, luck: Int) {
   claim @day == old @day + 1 and @tin == old @tin
-  claim every place in 0..plot_count {
-    if old @plots[place] is :standing(was) and @plots[place] is :standing(now) {
-      (now.green_length > was.green_length) == was.is_growing()
-    }
-  }
+  claim every place in 0..plot_count { is_next_morning(old @plots[place], @plots[place]) }
 
   var rng = random.new(luck)
   for place in 0..plot_count {
