@@ -3,6 +3,7 @@ import site
 import widgets/dialog
 import widgets/toasts
 import widgets/tooltips
+import ./rules/garden { Garden }
 import ./state/commands
 import ./state/tending
 import ./views/calendar { Calendar, News }
@@ -20,8 +21,15 @@ import ./views/visit { ShareButton, VisitBanner }
 const config = site.Config { base: "./" }
 
 // Nothing that has been grown is destroyed without asking.
-claim before tending.clear(_, _) { dialog.confirm returned true }
-claim before tending.start_over(_) { dialog.confirm returned true }
+claim before tending.clear(_, _) { dialog.confirm(accept: "Clear the plot") returned true }
+claim before tending.start_over(_) { dialog.confirm(accept: "Start over") returned true }
+
+// A yes for one plot doesn't do for another.
+claim before Garden.clear(_, place) { clearing.confirm_clearing(place) returned true }
+claim never uses Garden.clear except [tending.clear]
+
+// The only other way to the saved garden is `tend`, which keeps every reed.
+claim never uses Storage.set except [tending.tend, tending.clear, tending.start_over]
 
 view Page() {
   <div class="page dark" on.keydown={commands.press(event)}>

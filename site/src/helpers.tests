@@ -15,6 +15,10 @@ pub fn open_garden(garden: Garden? = none) -> BrowserTab {
   tab
 }
 
+pub fn saved_garden(tab: BrowserTab) -> Garden? {
+  json.try_decode<Garden>(try tab.stored(:local, "garden"))
+}
+
 // The notes that the picture shows on its reeds, from the northwest corner on.
 pub fn sung_notes(tab: BrowserTab) -> List<Text> { tab.texts(css(".song text")) }
 

@@ -19,19 +19,25 @@ pub type Garden {
 }
   claim @next_number >= 0
   claim @plots.size == plot_count and @tin.size <= tin_size
-  claim every method except [clear] {
-    every place in 0..plot_count { keeps_reed(old @plots[place], @plots[place]) }
-  }
+  claim every method except [clear] { keeps_reeds(old self, self) }
 
 pub Garden is Json
 
-// A reed stays where it is until it's cut, and its pinch is never undone.
-spec fn keeps_reed(before: Plot, after: Plot) -> Bool {
-  if before is :standing(was) { after is :standing(now) and reed.is_same_plant(was, now) }
+// A reed stays where it is until it's cut, and its pinch is never undone. A sown seed stays too,
+// until it sprouts.
+pub spec fn keeps_reeds(before: Garden, after: Garden) -> Bool {
+  every place in 0..plot_count {
+    later = after.plots[place]
+    match before.plots[place] {
+      :bare => true
+      :sown(seed) => later == :sown(seed) or (later is :standing(sprout) and sprout.seed == seed)
+      :standing(was) => later is :standing(now) and reed.is_same_plant(was, now)
+    }
+  }
 }
 
 // Only this plot may differ, and the tin and the date are as they were.
-spec fn changes_only(place: Place, before: Garden, after: Garden) -> Bool {
+pub spec fn changes_only(place: Place, before: Garden, after: Garden) -> Bool {
   after.tin == before.tin and keeps_other_plots(place, before, after)
 }
 

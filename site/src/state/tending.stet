@@ -2,6 +2,7 @@
 import router
 import storage
 import ../rules/bed { Place }
+import ../rules/chore { Chore }
 import ../rules/garden { Garden }
 import ../rules/news
 import ../rules/postcard
@@ -36,35 +37,39 @@ pub fn link_fragment() -> Text { "{visit_prefix}{postcard.write(@garden)}" }
 
 pub fn select(place: Place) { @selected = place }
 
-pub fn sow_wild(place: Place, kind: Wild) { @saved.change(it => it.sow_wild(place, kind)) }
+// Only this, `clear` and `start_over` may change the saved garden, as app.stet claims.
+fn tend(job: Chore) -> ignorable Bool {
+  claim Chore.carry_out(job) called
 
-pub fn sow_saved(place: Place, seed: Seed) { @saved.change(it => it.sow_saved(place, seed)) }
+  @saved.change(it => job.carry_out(edit it))
+}
+
+pub fn sow_wild(place: Place, kind: Wild) { tend(:sow_wild(place, kind)) }
+
+pub fn sow_saved(place: Place, seed: Seed) { tend(:sow_saved(place, seed)) }
 
 pub fn save_seed(mother: Place, father: Place) -> Bool {
-  luck = new_luck()
-  @saved.change(it => it.save_seed(mother, father, luck))
+  tend(:save_seed(mother, father, new_luck()))
 }
 
-pub fn accept_gift(gift: Wall) -> Bool { @saved.change(it => it.accept_gift(gift)) }
+pub fn accept_gift(gift: Wall) -> Bool { tend(:accept_gift(gift)) }
 
-pub fn discard_seed(seed: Seed) { @saved.change(it => it.discard_seed(seed)) }
+pub fn discard_seed(seed: Seed) { tend(:discard_seed(seed)) }
 
-pub fn pour(place: Place, sips: Water) { @saved.change(it => it.pour(place, sips)) }
+pub fn pour(place: Place, sips: Water) { tend(:pour(place, sips)) }
 
-pub fn pinch(place: Place) { @saved.change(it => it.pinch(place)) }
+pub fn pinch(place: Place) {
+  claim tend(Chore.pinch(place)) called
 
-pub fn set_wax(place: Place, hole: Size, is_waxed: Bool) {
-  @saved.change(it => it.set_wax(place, hole, is_waxed))
+  tend(:pinch(place))
 }
+
+pub fn set_wax(place: Place, hole: Size, is_waxed: Bool) { tend(:set_wax(place, hole, is_waxed)) }
 
 // Clears a plot, unless the reed in it is no longer the one that was meant, in which case it
 // returns false. `reed_number` is none for a seed that hasn't sprouted.
 pub fn clear(place: Place, reed_number: Size?) -> Bool {
-  @saved.change(it => {
-    if it.reed_at(place)?.number != reed_number { return false }
-    it.clear(place)
-    true
-  })
+  @saved.change(it => chore.clear_as_meant(edit it, place, reed_number))
 }
 
 pub fn start_over(fresh: Garden) {
@@ -76,10 +81,7 @@ pub fn start_over(fresh: Garden) {
 
 pub fn pass_nights(count: Int) {
   before = copy @garden
-  for _ in 0..count {
-    luck = new_luck()
-    @saved.change(it => it.pass_night(luck))
-  }
+  for _ in 0..count { tend(:pass_night(new_luck())) }
 
   @latest_news = news.between(before, @garden)
 }

@@ -22,20 +22,17 @@ action ask_to_clear(place: Place) {
   skip if running
 
   number = tending.garden.reed_at(place)?.number
-  question = if number is some(known) { "Cut down {names.of(known)}?" } else { "Dig up this seed?" }
-  detail = "It will be gone for good, and the plot will be bare."
-  if not await dialog.confirm(
-    question,
-    detail: detail,
-    accept: "Clear the plot",
-    is_destructive: true,
-  ) {
-    return
-  }
-
+  if not await confirm_clearing(place) { return }
   if not tending.clear(place, number) {
     toasts.show("That plot has changed, so it was left alone.")
   }
+}
+
+fn confirm_clearing(place: Place) -> Bool {
+  number = tending.garden.reed_at(place)?.number
+  question = if number is some(known) { "Cut down {names.of(known)}?" } else { "Dig up this seed?" }
+  detail = "It will be gone for good, and the plot will be bare."
+  await dialog.confirm(question, detail: detail, accept: "Clear the plot", is_destructive: true)
 }
 
 pub view StartOver() {

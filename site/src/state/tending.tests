@@ -1,0 +1,76 @@
+import test_tabs { BrowserTab, open_tab }
+import ../helpers { open_garden, saved_garden }
+import ../rules/bed { plot_count }
+import ../rules/names
+import ../rules/reed { Reed }
+
+with test_tabs
+
+// Every plot has a reed that's growing, in seed and twice holed, and the tin has two seeds.
+fn full_bed() -> Garden {
+  var reeds = List<(Place, Reed)>()
+  for place in 0..plot_count {
+    var plant = Reed(place, Seed.wild(Wild.all[place % 4]), length: 500 + 10 * place, age: 14)
+    for height in [200, 300] { plant.bore_hole(height) }
+    reeds.push((place, plant))
+  }
+
+  var full = Garden(reeds)
+  for kind in [Wild.horn, :shiver] { _ = full.accept_gift(kind.wall) }
+  full
+}
+
+fn choose_reed(tab: BrowserTab, place: Place) { tab.click("{bed.label(place)}: {names.of(place)}") }
+
+test "in every plot, each control makes its own change to the saved garden, and no other" {
+  set_time_limit(120s)
+  place = each(0..plot_count)
+  var expected = full_bed()
+  tab = open_garden(expected)
+  choose_reed(tab, place)
+
+  tab.click("Cup")
+  expected.pour(place, 4)
+  expect saved_garden(tab) == expected
+
+  tab.click("Wax over hole 2")
+  expected.set_wax(place, 1, true)
+  expect saved_garden(tab) == expected
+
+  tab.click("Pinch the tip")
+  expected.pinch(place)
+  expect saved_garden(tab) == expected and expected.reed_at(place)?.is_pinched == true
+
+  tab.click("Breed")
+  tab.click("By itself")
+  expect saved_garden(tab)?.plots == expected.plots
+  expect saved_garden(tab)?.tin.get(2)?.origin == :crossed(place, place)
+  tab.click("Throw away seed 3")
+  expect saved_garden(tab) == expected
+
+  for step in ["Cut it down", "Cancel", "A bare bed", "Cancel"] { tab.click(step) }
+  expect saved_garden(tab) == expected
+
+  for step in ["Cut it down", "Clear the plot"] { tab.click(step) }
+  expected.clear(place)
+  expect saved_garden(tab) == expected
+
+  tab.click("Sow seed 2, From a friend's garden")
+  expected.sow_saved(place, Seed { wall: Wild.shiver.wall, origin: :gift })
+  expect saved_garden(tab) == expected
+
+  for step in ["Dig it up", "Clear the plot", "Sow Owl pipe"] { tab.click(step) }
+  expected.clear(place)
+  expected.sow_wild(place, :hollow)
+  expect saved_garden(tab) == expected
+}
+
+test "a pinch made in one tab outlasts what another goes on to do" {
+  (first, second) = (open_garden(full_bed()), open_tab("/"))
+  second.click("Let days drift")
+  second.click("Soak")
+  first.click("Pinch the tip")
+  second.click("Next week")
+  plant = saved_garden(first)?.reed_at(16) else panic("the reed is gone")
+  expect plant.is_pinched and plant.green_length == 660 and plant.age >= 21
+}
