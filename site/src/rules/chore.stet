@@ -1,7 +1,7 @@
-// Every change to a garden that needs no asking. What's proved here holds for a chore that's added
-// later too.
+// The changes that the page makes to a saved garden. A chore is one that needs no asking, and what's
+// proved of those holds for any that's added later.
 import ./bed { Place }
-import ./garden { Garden, changes_only, is_pinch_of, keeps_reeds }
+import ./garden { Garden, Plot, changes_only, is_pinch_of, keeps_reeds }
 import ./reed { Seed, Water }
 import ./wall { Wall, Wild }
 
@@ -42,13 +42,23 @@ pub fn Chore.carry_out(self, edit tended: Garden) -> Bool {
   true
 }
 
-// Clears a plot, unless the reed in it is no longer the one that was meant.
-pub fn clear_as_meant(edit tended: Garden, place: Place, reed_number: Size?) -> Bool {
+// Clears a plot, unless it no longer holds what the gardener saw there, in which case it returns
+// false. A reed's number isn't enough to go by, since a new garden's numbers start again.
+pub fn clear_as_seen(edit tended: Garden, place: Place, seen: Plot) -> Bool {
+  spec held = (old tended).plots[place]
   claim changes_only(place, old tended, tended)
-  claim result == ((old tended).reed_at(place)?.number == reed_number)
-  claim tended.plots[place] == if result { garden.Plot.bare } else { (old tended).plots[place] }
+  claim tended.plots[place] == if result { Plot.bare } else { held }
+  claim if seen is :standing(was) {
+    result == (held is :standing(now) and now.number == was.number and now.seed == was.seed)
+  } else {
+    result == (held == seen)
+  }
 
-  if tended.reed_at(place)?.number != reed_number { return false }
-  tended.clear(place)
-  true
+  is_as_seen = match (seen, tended.plots[place]) {
+    (:standing(was), :standing(now)) => (was.number, was.seed) == (now.number, now.seed)
+    else => seen == tended.plots[place]
+  }
+
+  if is_as_seen { tended.clear(place) }
+  is_as_seen
 }

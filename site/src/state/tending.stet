@@ -3,7 +3,7 @@ import router
 import storage
 import ../rules/bed { Place }
 import ../rules/chore { Chore }
-import ../rules/garden { Garden }
+import ../rules/garden { Garden, Plot }
 import ../rules/news
 import ../rules/postcard
 import ../rules/reed { Seed, Water }
@@ -66,10 +66,9 @@ pub fn pinch(place: Place) {
 
 pub fn set_wax(place: Place, hole: Size, is_waxed: Bool) { tend(:set_wax(place, hole, is_waxed)) }
 
-// Clears a plot, unless the reed in it is no longer the one that was meant, in which case it
-// returns false. `reed_number` is none for a seed that hasn't sprouted.
-pub fn clear(place: Place, reed_number: Size?) -> Bool {
-  @saved.change(it => chore.clear_as_meant(edit it, place, reed_number))
+// Returns false, and leaves the plot alone, if it no longer holds the reed or seed that was seen.
+pub fn clear(place: Place, seen: Plot) -> Bool {
+  @saved.change(it => chore.clear_as_seen(edit it, place, seen))
 }
 
 pub fn start_over(fresh: Garden) {

@@ -21,11 +21,9 @@ pub view ClearButton(place: Place) {
 action ask_to_clear(place: Place) {
   skip if running
 
-  number = tending.garden.reed_at(place)?.number
+  seen = copy tending.garden.plots[place]
   if not await confirm_clearing(place) { return }
-  if not tending.clear(place, number) {
-    toasts.show("That plot has changed, so it was left alone.")
-  }
+  if not tending.clear(place, seen) { toasts.show("That plot has changed, so it was left alone.") }
 }
 
 fn confirm_clearing(place: Place) -> Bool {

@@ -35,6 +35,37 @@ test "a reed that another tab has planted isn't cut in place of the old one" {
   expect first.is_visible("Row 4, plot 2: Curlew")
 }
 
+test "a seed that another tab has sown isn't dug up in place of the old one" {
+  (first, second) = (open_garden(pair()), open_tab("/"))
+  for step in ["Row 1, plot 1: bare", "Sow Owl pipe", "Dig it up"] { first.click(step) }
+  for step in ["Row 1, plot 1: sown", "Dig it up", "Clear the plot", "Sow Fen horn"] {
+    second.click(step)
+  }
+
+  first.click("Clear the plot")
+  expect first.is_visible("Row 1, plot 1: sown")
+  expect first.is_visible("That plot has changed, so it was left alone.")
+}
+
+test "a reed of a new garden isn't cut for having the old one's number" {
+  (first, second) = (open_garden(pair()), open_tab("/"))
+  for step in ["Row 4, plot 1: Bittern", "Cut it down"] { first.click(step) }
+  for step in ["A bare bed", "Start over", "Row 4, plot 1: bare", "Sow Owl pipe", "Next day"] {
+    second.click(step)
+  }
+
+  first.click("Clear the plot")
+  expect first.is_visible("Row 4, plot 1: Bittern")
+}
+
+test "a reed that grows while its question is open is still cut" {
+  tab = open_garden(pair())
+  for step in ["Let days drift", "Cut it down"] { tab.click(step) }
+  wait(4s)
+  tab.click("Clear the plot")
+  expect tab.is_visible("Row 4, plot 2: bare") and tab.is_visible("Week 1, day 2")
+}
+
 test "starting over asks first, and gives the bed that was chosen" {
   tab = open_garden(pair())
   tab.click("Next week")
