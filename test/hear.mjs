@@ -57,6 +57,15 @@ await withPage(tap, async run => {
   await run(`press("Alder")`);
   await expectAfter("Hear this reed alone", "Alder");
   await expectAfter("Wind from the west", "");
+
+  // Teal's hole is at an overtone of several other reeds, so it's listened for with Teal alone.
+  const isHoleHeard = async () => await run("decibelsAt(809.0)") > audible;
+  await expectAfter("Teal", "Teal");
+  await waitFor(true, isHoleHeard);
+  await run(`press("Wax over")`);
+  await waitFor(false, isHoleHeard);
+  await waitFor("Teal", singers);
+
   await expectAfter("Hear this reed alone", "Bittern Heron Teal Snipe");
   await expectAfter("Mute", "");
   await waitFor("suspended", () => run("analyser.context.state"));

@@ -5,12 +5,14 @@ import ./pipe { Pitch }
 import ./reed { Reed }
 import ./wind { Wind }
 
+type HoleIndex = Int where 0 <= it < reed.max_holes
+
 // `hole` is none for the stem's own note. `excess` is how far the wind is past the threshold.
-pub data Tone { place: Place, hole: Size?, pitch: Pitch, excess: Int }
+pub data Tone { place: Place, hole: HoleIndex?, pitch: Pitch, excess: Int }
 
 // A tone comes from one standing stem, has the pitch of that stem or of an open hole in it, and
 // sounds only if the wind that reaches the stem passes its threshold. A hole has one of its own.
-pub spec fn is_earned(tone: Tone, garden: Garden, blowing: Wind) -> Bool {
+spec fn is_earned(tone: Tone, garden: Garden, blowing: Wind) -> Bool {
   garden.plots[tone.place] is :standing(plant)
     and comes_from(tone, plant, wind.reaching(garden, tone.place, blowing))
 }

@@ -1,5 +1,5 @@
-// The changes that the page makes to a saved garden. A chore is one that needs no asking, and what's
-// proved of those holds for any that's added later.
+// The changes that the page makes to a saved garden. A chore is one that needs no asking, and
+// what's proved of those holds for any that's added later.
 import ./bed { Place }
 import ./garden { Garden, Plot, changes_only, is_pinch_of, keeps_reeds }
 import ./reed { Seed, Water }

@@ -1,4 +1,5 @@
-import ./bed { Place }
+import random
+import ./bed { Place, plot_count }
 import ./garden { Garden }
 import ./reed { Age, Length, Reed, Seed }
 import ./wall { Gene, Wall }
@@ -14,6 +15,25 @@ pub fn flutes(stems: [(Place, Length)], age: Age = 0) -> Garden {
   var reeds = List<(Place, Reed)>()
   for number, (place, length) in stems {
     reeds.push((place, Reed(number, Seed.wild(:flute), length: length, age: age)))
+  }
+
+  Garden(reeds)
+}
+
+// A bed of unlike reeds, from nearly bare to full, with open and waxed holes. A generated list of
+// reeds is seldom that crowded.
+pub fn thicket(luck: Int) -> Garden {
+  var rng = random.new(luck), reeds = List<(Place, Reed)>()
+  crowding = rng.between(1, 5)
+  for place in 0..plot_count {
+    if rng.below(5) >= crowding { continue }
+    genes = List.filled_by(4, _ => rng.between(0, 100))
+    wall = Wall { bore: genes[0], flare: genes[1], ribs: genes[2], thickness: genes[3] }
+    var plant = Reed(place, Seed { wall, origin: :gift }, length: rng.between(160, 1400))
+    for _ in 0..4 { plant.bore_hole(rng.between(120, plant.green_length)) }
+    plant.set_wax(rng.below(6), true)
+    if rng.chance(0.5) { plant.pinch() }
+    reeds.push((place, plant.after_nights(rng.below(50))))
   }
 
   Garden(reeds)

@@ -42,11 +42,25 @@ pub type Synth {
   air_level: F64 = 0.0,
   air: [F64; 2] = [0.0; 2],
 }
+  // No note is ever played by two voices.
+  claim every later, second in @voices {
+    every first in @voices[..later] { first.note.voice != second.note.voice }
+  }
 
 pub fn Synth.new(sample_rate: F64) -> Synth { Synth { sample_rate } }
 
 // From now on it plays just these notes, over a rush of air whose strength is from 0 to 1.
 pub fn Synth.play(edit self, notes: [Note], air: F64) {
+  claim if voicing.has_no_shared_voice(notes) {
+    every note in notes {
+      any voice in @voices { identical(voice.note, note) }
+    }
+  }
+
+  claim every voice in @voices {
+    voice.note.loudness == 0.0 or any note in notes { identical(voice.note, note) }
+  }
+
   @air_goal = air
   for edit voice in @voices { voice.note.loudness = 0.0 }
   for note in notes {
@@ -82,6 +96,17 @@ const sine: List<F64> =
 
 // Fills a block of a few milliseconds, whose samples alternate between left and right.
 pub fn Synth.fill(edit self, edit block: [F32]) {
+  // Making sound starts no note and retunes none, and drops only those that have ended.
+  claim every voice in @voices {
+    any was in old @voices { identical(voice.note, was.note) }
+  }
+
+  claim every was in old @voices {
+    if was.note.loudness > 0.0 {
+      any voice in @voices { identical(voice.note, was.note) }
+    }
+  }
+
   @fill_with_air(edit block)
   seconds = F64(block.size / 2) / @sample_rate
   for edit voice in @voices {

@@ -63,6 +63,40 @@ test "a hole adds its own note" {
   expect strength_at(heard, 857.5) > 0.01 and strength_at(heard, 343.0) > 0.03
 }
 
+test "each of three holes is heard beside its stem, and none from the next plot is lost" {
+  var plant = reed_of(plain)
+  for height in [193, 273, 343] { plant.bore_hole(height) }
+  neighbor = Reed(1, plant.seed, length: 868)
+  heard = listen(Garden([(18, plant), (19, neighbor)]))
+  expect [343.0, 857.5, 612.5, 490.0, 196.0].all(hertz => strength_at(heard, hertz) > 0.01)
+}
+
+test "a sounding voice follows its plot's reed to a new pitch and a new wall" {
+  var synth = Synth(F64(rate))
+  blow(edit synth, Garden([(2, reed_of(plain))]), 100)
+  _ = next_second(edit synth)
+  straight = Seed { wall: Wall { ..plain, flare: 0 }, origin: :gift }
+  blow(edit synth, Garden([(2, Reed(1, straight, length: 693))]), 100)
+  heard = next_second(edit synth)
+  expect strength_at(heard, 245.0) > 0.03
+  expect [343.0, 490.0].all(hertz => strength_at(heard, hertz) < 0.002)
+}
+
+test "the rush of the air has no tone of its own" {
+  var synth = Synth(F64(rate))
+  synth.play([], 1.0)
+  heard = next_second(edit synth)
+  expect peak(heard) > 0.01
+
+  // Noise has some of every frequency, so look for one that stands out. Averaging twenty short
+  // pieces smooths the chance peaks, and lets each frequency cover the 10 Hz up to the next.
+  levels = List.filled_by(150, step => {
+    heard.chunks(rate / 20).map(piece => strength_at(piece, F64(100 + 10 * step))).sum()
+  })
+
+  for step in 4..levels.size { expect 0.5 < levels[step] / levels[step - 4] < 2.0 }
+}
+
 fn overtone_share(wall: Wall, harmonic: F64) -> F64 {
   plant = reed_of(wall)
   (heard, hertz) = (listen(Garden([(2, plant)])), F64(plant.pitch()) / 1000.0)

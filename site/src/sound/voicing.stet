@@ -21,8 +21,20 @@ pub data Note {
   pan: F64,
 }
 
+pub spec fn has_no_shared_voice(notes: [Note]) -> Bool {
+  every later, second in notes {
+    every first in notes[..later] { first.voice != second.voice }
+  }
+}
+
 // One note for each tone. A crowd of them is turned down, so that it can't distort.
 pub fn notes_for(tones: [Tone], garden: Garden) -> List<Note> {
+  claim result.size == tones.size
+  claim every index, tone in tones { result[index].hertz == F64(tone.pitch) / 1000.0 }
+
+  // The synthesizer has one voice for each number, so notes that shared one wouldn't both be heard.
+  claim if chord.has_no_double(tones) { has_no_shared_voice(result) }
+
   var notes = tones.map(tone => note_for(tone, garden.reed_at(tone.place) else never))
   total = max(notes.sum(note => note.loudness), 2.5)
   for edit note in notes { note.loudness /= total }

@@ -1,6 +1,8 @@
 // Plays the wind's tones on the browser's audio thread.
 import browser
 import sound
+import ../rules/chord
+import ../rules/pipe
 import ../rules/wind
 import ../sound/synth { Synth }
 import ../sound/voicing
@@ -25,6 +27,16 @@ live heard = weather.tones.filter(tone => not @is_soloing or tone.place == tendi
 
 live notes = if @is_listening { voicing.notes_for(@heard, tending.garden) } else { [] }
 live air = if @is_listening { F64(weather.blowing.speed) / F64(wind.max_speed) } else { 0.0 }
+
+// The synthesizer is sent the whole chord of the garden that's shown, or one reed's part of it.
+tested claim @notes.map(note => note.hertz) == pitches_to_hear().map(pipe.hertz)
+
+fn pitches_to_hear() -> List<pipe.Pitch> {
+  if @status != :listening { return [] }
+  sounding = chord.tones(tending.garden, weather.blowing)
+  is_alone = @is_solo and tending.garden.plots[tending.selected] is :standing(_)
+  sounding.filter(tone => tone.place == tending.selected or not is_alone).map(tone => tone.pitch)
+}
 
 pub fn toggle() {
   if @audio is none and window.supports("AudioContext") { @audio = AudioContext() }
