@@ -62,7 +62,7 @@ down, and is done where it's written.
 | A hole's threshold | Its stem's + 18 |
 | Shelter, in percent | A taller reed straight upwind gives 45 + its lead in length / 6, but at most 75, and then 6 less for each plot between them. Only the best shelter counts |
 | The wind that reaches a reed | The wind × (100 − shelter) / 100 |
-| Gusts | Up to a quarter of the wind either way, and never past the strongest wind, which is 150 |
+| Gusts | Up to a quarter of the wind either way, to the nearest whole number, and never past the strongest wind, which is 150 |
 | Beetles | One tries a stem on 50 − thickness × 2 / 5 nights in 1000, at 30 to 85% of its green length. A hole has to be at least 120 up, and 40 from the tip and from any other hole |
 
 ## What was decided where the brief is silent

@@ -1,4 +1,4 @@
-import ./helpers { flutes }
+import ./helpers { flutes, thicket }
 import ./reed { Seed }
 
 fn west(speed: wind.Speed) -> Wind { Wind { from: :west, speed } }
@@ -51,4 +51,72 @@ test "a dry stem sings, and a seed or a cut one doesn't" {
   garden.sow_wild(10, :flute)
   garden.clear(5)
   expect singers(tones(garden, west(150))) == [0]
+}
+
+// From here on is a plain model, written from README.md's figures. It calls none of the rules, so
+// that it can't share their mistakes.
+fn model_dryness(plant: Reed) -> Int {
+  if plant.age <= 28 { 0 } else { (plant.age - 28) * 100 / 14 }
+}
+
+fn model_height(plant: Reed, green: Int) -> Int {
+  shrinking = (60 - plant.seed.wall.thickness / 2) * model_dryness(plant) / 100
+  green * (1000 - shrinking) / 1000
+}
+
+fn model_pitch(plant: Reed, green: Int) -> Int {
+  width = 8 + plant.seed.wall.bore / 5
+  343_000_000 / (2 * (model_height(plant, green) + width * 3 / 5))
+}
+
+fn model_shelter(garden: Garden, place: Place, length: Int, from: wind.Direction) -> Int {
+  name = from.name
+  south = if name.starts_with("south") { 1 } else if name.starts_with("north") { -1 } else { 0 }
+  east = if name.ends_with("east") { 1 } else if name.ends_with("west") { -1 } else { 0 }
+  var row = place / 5 + south, column = place % 5 + east, between = 0, best = 0
+  while 0 <= row < 4 and 0 <= column < 5 {
+    if garden.plots[row * 5 + column] is :standing(other) {
+      lead = model_height(other, other.green_length) - length
+      if lead > 0 { best = max(best, min(45 + lead / 6, 75) - 6 * between) }
+    }
+
+    row += south
+    column += east
+    between += 1
+  }
+
+  best
+}
+
+fn model_tones(garden: Garden, blowing: Wind) -> List<Tone> {
+  var found = List<Tone>()
+  for place in 0..20 {
+    :standing(plant) = garden.plots[place] else continue
+    (wall, length) = (plant.seed.wall, model_height(plant, plant.green_length))
+    speed = blowing.speed * (100 - model_shelter(garden, place, length, blowing.from)) / 100
+    needed = 14 + length / 60 + wall.thickness / 7 + wall.bore / 14 - model_dryness(plant) / 25
+    if speed > needed {
+      pitch = model_pitch(plant, plant.green_length)
+      found.push(Tone { place, hole: none, pitch, excess: speed - needed })
+    }
+
+    for index, hole in plant.holes {
+      if speed > needed + 18 and not hole.is_waxed {
+        pitch = model_pitch(plant, hole.height)
+        found.push(Tone { place, hole: index, pitch, excess: speed - needed - 18 })
+      }
+    }
+  }
+
+  found
+}
+
+test "a bed's chord is the one that the figures give, at every speed" (
+  luck: u16,
+  from: wind.Direction,
+) {
+  garden = thicket(luck)
+  for speed in 0..=150 {
+    expect tones(garden, Wind { from, speed }) == model_tones(garden, Wind { from, speed })
+  }
 }

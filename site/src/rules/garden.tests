@@ -1,5 +1,5 @@
 import json
-import ./helpers { flutes }
+import ./helpers { flutes, shaped }
 
 test "a sown seed sprouts overnight, with the next number" {
   var garden = flutes([(0, 400), (1, 400)])
@@ -8,6 +8,13 @@ test "a sown seed sprouts overnight, with the next number" {
   expect garden.reed_at(1) is none
   garden.pass_night(0)
   expect garden.reed_at(1) == Reed(2, Seed.wild(:horn))
+}
+
+test "seeds that sprout in one night get different numbers" {
+  var garden = flutes([(7, 400)])
+  for place in [0, 19] { garden.sow_wild(place, :horn) }
+  garden.pass_night(0)
+  expect garden.reeds().map(((place, plant)) => (place, plant.number)) == [(0, 1), (7, 0), (19, 2)]
 }
 
 test "nothing can be sown in a plot that's taken" {
@@ -61,6 +68,29 @@ fn holes_in_a_season(thickness: wall.Gene) -> Int {
 }
 
 test "beetles prefer thin walls" { expect holes_in_a_season(0) > 2 * holes_in_a_season(100) > 0 }
+
+// The heights of the holes that beetles bore in 20,000 nights, each on a new stem a meter long.
+fn first_holes(thickness: wall.Gene) -> List<Int> {
+  var reeds = List<(Place, Reed)>(), heights = List<Int>()
+  for place in 0..plot_count { reeds.push((place, shaped(1000, 50, thickness, age: 25))) }
+  for luck in 0..1000 {
+    var garden = Garden(reeds)
+    garden.pass_night(luck)
+    for (_, plant) in garden.reeds() { heights.extend(plant.holes.map(hole => hole.height)) }
+  }
+
+  heights
+}
+
+test "beetles come as often, and bore as high, as the figures say" {
+  thin = first_holes(0)
+  expect thin.min() == 300 and thin.max() == 850
+
+  // Chance alone strays this far, three standard deviations, once in 370 tries.
+  expect (thin.size - 1000).abs() <= 92
+  expect (first_holes(50).size - 600).abs() <= 72
+  expect (first_holes(100).size - 200).abs() <= 42
+}
 
 type Corner = Int where 0 <= it <= 1
 

@@ -25,8 +25,9 @@ pub Wild is Bytes
 // How far a seedling's gene may stray beyond both of its parents'.
 pub const max_mutation = 8
 
+// This has README.md's figure and not `max_mutation`, so that a slip in that is caught.
 pub spec fn is_inherited(child: Int, mother: Int, father: Int) -> Bool {
-  min(mother, father) - max_mutation <= child <= max(mother, father) + max_mutation
+  min(mother, father) - 8 <= child <= max(mother, father) + 8
 }
 
 pub spec fn takes_after(child: Wall, mother: Wall, father: Wall) -> Bool {

@@ -77,5 +77,13 @@ test "gusts stay within a quarter of the wind, and a calm has none" (tenths: u16
   expect Wind { from: :west, speed: 0 }.gusting(seconds).speed == 0
 }
 
+test "a gust never turns the wind, at any strength" (steady: Wind, tenths: u16) {
+  gust = steady.gusting(F64(tenths) / 10.0)
+  expect gust.from == steady.from
+
+  // A speed is rounded to a whole number, which can add a half.
+  expect 4 * (gust.speed - steady.speed).abs() <= steady.speed + 2
+}
+
 expect Direction.north.turned(-1) == :northwest and Direction.northwest.turned(1) == :north
 expect speed_text(5) == "0.5 m/s" and speed_text(120) == "12.0 m/s"

@@ -1,5 +1,5 @@
 import test_tabs { BrowserTab, css, open_tab, role, wait }
-import ../helpers { open_garden, pair, sung_notes }
+import ../helpers { open_garden, pair, saved_garden, sung_notes }
 import ../rules/postcard
 
 with test_tabs
@@ -35,6 +35,19 @@ test "a friend takes a seed home to a garden that's otherwise as it was" {
   friend.click("Row 1, plot 1: bare")
   friend.click("Sow seed 1, From a friend's garden")
   expect friend.texts(css(".gene")) == ["Bore 75", "Flare 45", "Ribs 15", "Wall 55"]
+}
+
+test "a visit changes nothing at home but the tin, which takes no more once it's full" {
+  tab = open_garden(pair())
+  tab.visit("/#visit={postcard.write(pair(age: 14))}")
+  for key in ["w", "n"] { tab.press(key) }
+  expect saved_garden(tab) == pair()
+  for _ in 0..12 { tab.click("Take a seed home") }
+  expect not tab.is_visible("Your tin is full.")
+  tab.click("Take a seed home")
+  expect tab.is_visible("Your tin is full.")
+  home = saved_garden(tab) else panic("the garden is gone")
+  expect home.plots == pair().plots and home.tin.size == 12
 }
 
 test "days don't drift by at home during a visit" {
