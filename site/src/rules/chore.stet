@@ -1,7 +1,7 @@
 // The changes that the page makes to a saved garden. A chore is one that needs no asking, and
 // what's proved of those holds for any that's added later.
 import ./bed { Place }
-import ./garden { Garden, Plot, changes_only, is_pinch_of, keeps_reeds }
+import ./garden { Garden, Plot, changes_only, is_pinch_of, keeps_other_plots, keeps_reeds }
 import ./reed { Seed, Water }
 import ./wall { Wall, Wild }
 
@@ -16,11 +16,17 @@ pub type Chore =
   | discard_seed(Seed)
   | pass_night(luck: Int)
 
-// No chore loses a reed or digs up a seed, a pinch takes effect, and only a night moves the date.
-pub spec fn is_done(chore: Chore, before: Garden, after: Garden) -> Bool {
-  keeps_reeds(before, after)
-    and (if chore is :pinch(place) { is_pinch_of(place, before, after) })
-    and after.day == before.day + if chore is :pass_night(_) { 1 } else { 0 }
+// No chore loses a reed or digs up a seed. A pinch takes effect, and only a night moves the date or
+// reaches more than one plot.
+spec fn is_done(chore: Chore, before: Garden, after: Garden) -> Bool {
+  keeps_reeds(before, after) and match chore {
+    :pinch(place) => is_pinch_of(place, before, after)
+    :sow_wild(place, _) | :pour(place, _) | :set_wax(place, _, _) =>
+      changes_only(place, before, after)
+    :sow_saved(place, _) => keeps_other_plots(place, before, after)
+    :pass_night(_) => after.day == before.day + 1
+    else => after.plots == before.plots and after.day == before.day
+  }
 }
 
 // Returns false if a seed that was meant for the tin couldn't be had, or didn't fit.

@@ -41,7 +41,7 @@ pub spec fn changes_only(place: Place, before: Garden, after: Garden) -> Bool {
   after.tin == before.tin and keeps_other_plots(place, before, after)
 }
 
-spec fn keeps_other_plots(place: Place, before: Garden, after: Garden) -> Bool {
+pub spec fn keeps_other_plots(place: Place, before: Garden, after: Garden) -> Bool {
   (after.day, after.next_number) == (before.day, before.next_number)
     and every other in 0..plot_count { other == place or after.plots[other] == before.plots[other] }
 }
