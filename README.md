@@ -21,27 +21,59 @@ Sound needs an https address, or localhost.
 ### Proved, for every garden and every wind
 
 - **Every tone in the chord comes from one living or dried stem,** and has the pitch of that stem or
-  of an open hole in it. Of two pipes with one bore, the longer is lower, and a hole's note is always
-  above its stem's. The formula's actual frequencies are only tested.
-- **A reed sounds when the wind that reaches it passes its threshold, and only then.** Still air is
-  silent. The thresholds' values, and the stronger wind that a hole needs, are only tested.
-- **Pinching permanently fixes a reed's joints,** and it never grows again. Nothing that can be done
-  in a garden undoes that or replaces the reed, short of cutting it down or starting over.
+  of an open hole in it. No stem or hole sounds twice. A pitch is what the figures below give for
+  that length and bore, so a longer pipe is lower, and a hole's note is above its stem's.
+- **A stem sounds when the wind that reaches it passes its threshold, and only then.** So does each
+  open hole, whose threshold is higher. A waxed hole is silent, and so is still air. The thresholds'
+  values are only tested.
+- **A chord becomes one note for each tone, at that tone's pitch, and no other.** The synthesizer
+  gives each note that it's sent one voice, tells every other voice to fade, and never starts or
+  retunes one by itself. Loudness, timbre and the samples are only tested.
+- **Pinching a plot stops the growing reed in it, and permanently fixes its joints.** It never grows
+  again, and no other plot changes. How many joints a length has is only tested.
+- **A hole never closes or moves,** and only waxing changes its wax. A night adds at most one hole
+  to a reed, and none to one that's already dry.
 - **Tall plants shelter short ones.** A reed gets less than the whole wind just when a taller one
-  stands straight upwind. Which plots are upwind, and how much they take, are only tested.
-- **Walls are inherited.** Each gene of a crossed seed is between its parents', give or take 8 in
-  100. That the parents have to be neighbors in seed is only tested.
-- **A night lengthens every growing reed,** and no other. That water adds to this is only tested.
-- **Cutting a reed and starting over happen only after a yes** in a dialog. This proof rests on
-  Stet's experimental model of a page.
+  stands straight upwind, and then gets what the figures give.
+- **A night lengthens every growing reed by what it drinks,** and no other. More sips make it
+  longer, up to its full length. At what age it stops growing is only tested.
+- **A stem keeps its length until its 28th day, and has lost 1 to 6% by its 42nd.** Drying never
+  lowers its note. Just how much a given wall shrinks, and how far that lowers a hole, is only
+  tested.
+- **Walls are inherited.** A seed is saved just when its parents are in seed, are neighbors or one
+  reed, and the tin has room. Each of its genes is between theirs, give or take 8 in 100, and a seed
+  sprouts with the wall that it had. That seedlings vary is only tested.
+- **Watering, waxing, sowing and clearing change just the one plot.** Sowing a saved seed, or
+  throwing it away, takes just that seed from the tin.
+- **The saved garden loses no reed or sown seed without a yes** in a dialog. The page can write to
+  it in three ways: by a chore, which keeps them all; by clearing a plot, after a yes for that plot,
+  if it still holds the reed or seed that was seen; and by starting over, after a yes to that.
+
+### Where the proofs stop
+
+- Those about the saved garden rest on Stet's experimental model of a page, and on its dialog and
+  storage. They also trust `tend` and `clear` in state/tending.stet, which are one line each, not to
+  put another garden in the saved one's place. Page tests compare what's saved after each control,
+  in every plot.
+- They don't cover the browser's storage. If two tabs save within a few milliseconds, or the browser
+  is killed, or storage is full, a change can be lost, even a pinch. A saved garden that can't be
+  read gives way to a new one, with a warning but no question.
+- They say what a call does if it returns. Only working out the chord is also proved not to panic.
 
 ### Only tested
 
-- **That you hear the chord.** Tests measure the synthesizer's samples for pitch, overtones, flutter,
-  silence and clipping, and test/hear.mjs listens to the built page in Chromium. They can't say
-  whether it's beautiful, and nobody has yet judged it by ear.
+- **That you hear the chord.** A `tested claim` in state/speaker.stet compares the notes to be
+  played with the chord after each step of a page test. Other tests measure the synthesizer's
+  samples for pitch, overtones, flutter, silence and clipping, and test/hear.mjs listens to the
+  built page in Chromium. They can't say whether it's beautiful, and nobody has yet judged it by
+  ear.
+- **The figures that aren't proved above.** Thresholds, joints and shrinking have tables that were
+  worked out by hand, and a plain model of the figures checks the chords of crowded beds at every
+  speed.
+- **That each control asks for the right change, in the plot that's chosen,** and that days pass
+  only when you ask.
 - **All that the page shows:** the picture, the keyboard, the forecasts and the table.
-- Drying, beetles, the news, saving, two tabs at once, and links.
+- Gusts, where and how often beetles bore, the news, saving, two tabs at once, and links.
 
 ## The figures
 
@@ -77,6 +109,8 @@ down, and is done where it's written.
 - The tin holds twelve seeds, and wild seed never runs out.
 - The chord is worked out ten times a second in a gusting wind. A tone that has ended fades for
   under half a second, so as not to click. The only other sound is the unpitched rush of the air.
+- If another tab has put something else in a plot while you're asked whether to clear it, the plot
+  is left alone. A reed with the same name and seed counts as the same reed.
 - A link holds the reeds as they were when it was copied. It can't be tended, and never replaces the
   visitor's own garden.
 
@@ -84,7 +118,7 @@ down, and is done where it's written.
 
 | In site/src | |
 |-|-|
-| rules/ | Reeds, the garden, the wind and the chord, as plain values with their claims |
+| rules/ | Reeds, the garden, its chores, the wind and the chord, as plain values with their claims |
 | sound/ | The synthesizer, and how a wall becomes a timbre |
 | state/ | The saved garden, the weather, the speakers and the shortcuts |
 | views/ | The picture and the panels, each beside its styles and its page tests |
