@@ -1,8 +1,7 @@
 #!/usr/bin/env node
 // Listens to the built page. A page test can't hear, so this is what shows that the tones on the
 // screen reach the speakers, and that the other reeds' don't.
-import { setTimeout as sleep } from "node:timers/promises";
-import { withPage } from "./support/browser.mjs";
+import { waitFor, withPage } from "./support/browser.mjs";
 
 // Whatever the page connects to the speakers also goes to an analyser.
 const tap = `
@@ -18,9 +17,6 @@ const tap = `
     analyser.getFloatFrequencyData(bins);
     return Math.max(bins[Math.round(hertz * analyser.fftSize / analyser.context.sampleRate)], -200);
   };
-  window.press = name => [...document.querySelectorAll("button, label")]
-    .find(control => (control.ariaLabel ?? control.textContent.trim()) === name)
-    .click();
 `;
 
 // These reeds of the first garden are at 4, 6, 9, 10 and 14 times one low note. None is an
@@ -29,16 +25,6 @@ const hertzOf = { Bittern: 135.0, Heron: 202.5, Teal: 303.5, Alder: 337.6, Snipe
 const audible = -56;
 
 await withPage(tap, async run => {
-  async function waitFor(wanted, look) {
-    let found;
-    for (let tries = 0; tries < 150; tries++) {
-      found = await look();
-      if (found === wanted) return;
-      await sleep(200);
-    }
-    throw new Error(`expected "${wanted}", but found "${found}"`);
-  }
-
   async function singers() {
     const levels = await run(`[${Object.values(hertzOf)}].map(decibelsAt)`);
     return Object.keys(hertzOf).filter((_, index) => levels[index] > audible).join(" ");

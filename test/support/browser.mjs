@@ -5,6 +5,7 @@ import { once } from "node:events";
 import { createServer } from "node:http";
 import { tmpdir } from "node:os";
 import { extname, join } from "node:path";
+import { setTimeout as sleep } from "node:timers/promises";
 
 const contentTypes = { ".html": "text/html", ".js": "text/javascript", ".mjs": "text/javascript" };
 
@@ -37,36 +38,74 @@ function connect(chromium) {
   });
 }
 
-// Opens the page, with `prelude` run before its own script. `use` is given a function that
-// evaluates JavaScript there, as if a person had just clicked.
-export async function withPage(prelude, use) {
-  const { SITE, CHROME_PATH } = process.env;
-  const server = serve(SITE);
-  await once(server, "listening");
-  const profile = mkdtempSync(join(tmpdir(), "reeds-"));
+// Presses the button or the label that has this name.
+const press = `
+  window.press = name => [...document.querySelectorAll("button, label")]
+    .find(control => (control.ariaLabel ?? control.textContent.trim()) === name)
+    .click();
+`;
+
+function launch(profile) {
   const flags = ["--headless", "--no-sandbox", "--mute-audio", "--remote-debugging-pipe", "--window-size=1280,900"];
-  const chromium = spawn(CHROME_PATH ?? "chromium", [...flags, `--user-data-dir=${profile}`], {
+  const chromium = spawn(process.env.CHROME_PATH ?? "chromium", [...flags, `--user-data-dir=${profile}`], {
     stdio: ["ignore", "ignore", "ignore", "pipe", "pipe"],
     timeout: 180_000,
+
+    // In a group of its own, it can be killed along with its helpers.
+    detached: true,
   });
-  const exited = once(chromium, "exit");
-  const send = connect(chromium);
+  return { chromium, exited: once(chromium, "exit"), send: connect(chromium) };
+}
+
+// Opens the page, with `prelude` run before its own script. `use` is given a function that
+// evaluates JavaScript there, as if a person had just clicked, and one that kills the browser and
+// opens the page again.
+export async function withPage(prelude, use) {
+  const server = serve(process.env.SITE);
+  await once(server, "listening");
+  const profile = mkdtempSync(join(tmpdir(), "reeds-"));
+  let browser, sessionId;
+
+  async function open() {
+    browser = launch(profile);
+    const { targetId } = await browser.send("Target.createTarget", { url: "about:blank" });
+    ({ sessionId } = await browser.send("Target.attachToTarget", { targetId, flatten: true }));
+    await browser.send("Page.enable", {}, sessionId);
+    await browser.send("Page.addScriptToEvaluateOnNewDocument", { source: press + prelude }, sessionId);
+    await browser.send("Page.navigate", { url: `http://127.0.0.1:${server.address().port}/` }, sessionId);
+  }
+
+  async function run(expression) {
+    const options = { expression, userGesture: true, returnByValue: true, awaitPromise: true };
+    const { result, exceptionDetails } = await browser.send("Runtime.evaluate", options, sessionId);
+    if (exceptionDetails) throw new Error(result.description);
+    return result.value;
+  }
+
+  async function crash() {
+    process.kill(-browser.chromium.pid, "SIGKILL");
+    await browser.exited;
+    await open();
+  }
+
   try {
-    const { targetId } = await send("Target.createTarget", { url: "about:blank" });
-    const { sessionId } = await send("Target.attachToTarget", { targetId, flatten: true });
-    await send("Page.enable", {}, sessionId);
-    await send("Page.addScriptToEvaluateOnNewDocument", { source: prelude }, sessionId);
-    await send("Page.navigate", { url: `http://127.0.0.1:${server.address().port}/` }, sessionId);
-    await use(async expression => {
-      const options = { expression, userGesture: true, returnByValue: true, awaitPromise: true };
-      const { result, exceptionDetails } = await send("Runtime.evaluate", options, sessionId);
-      if (exceptionDetails) throw new Error(result.description);
-      return result.value;
-    });
+    await open();
+    await use(run, crash);
   } finally {
-    send("Browser.close", {});
-    await exited;
+    browser.send("Browser.close", {});
+    await browser.exited;
     server.close();
     rmSync(profile, { recursive: true, force: true, maxRetries: 10 });
   }
+}
+
+// Fails unless `look` gives what's wanted within half a minute.
+export async function waitFor(wanted, look) {
+  let found;
+  for (let tries = 0; tries < 150; tries++) {
+    found = await look();
+    if (found === wanted) return;
+    await sleep(200);
+  }
+  throw new Error(`expected "${wanted}", but found "${found}"`);
 }
