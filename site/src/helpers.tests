@@ -15,8 +15,9 @@ pub fn open_garden(garden: Garden? = none) -> BrowserTab {
   tab
 }
 
+// The garden as it would be after a crash, which no other area of storage outlasts.
 pub fn saved_garden(tab: BrowserTab) -> Garden? {
-  json.try_decode<Garden>(try tab.stored(:local, "garden"))
+  json.try_decode<Garden>(try tab.stored(:unsent, "garden"))
 }
 
 // The notes that the picture shows on its reeds, from the northwest corner on.
