@@ -55,9 +55,9 @@ Sound needs an https address, or localhost.
   storage. They also trust `tend` and `clear` in state/tending.stet, which are one line each, not to
   put another garden in the saved one's place. Page tests compare what's saved after each control,
   in every plot.
-- They don't cover the browser's storage. If two tabs save within a few milliseconds, or the browser
-  is killed, or storage is full, a change can be lost, even a pinch. A saved garden that can't be
-  read gives way to a new one, with a warning but no question.
+- They don't cover the browser's storage. If two tabs save within a few milliseconds, or storage is
+  full, a change can be lost, even a pinch. A saved garden that can't be read gives way to a new
+  one, with a warning but no question.
 - They say what a call does if it returns. Only working out the chord is also proved not to panic.
 
 ### Only tested
@@ -73,6 +73,7 @@ Sound needs an https address, or localhost.
 - **That each control asks for the right change, in the plot that's chosen,** and that days pass
   only when you ask.
 - **All that the page shows:** the picture, the keyboard, the forecasts and the table.
+- **That the garden outlasts a crash.** test/crash.mjs kills Chromium a few seconds after a pinch.
 - Gusts, where and how often beetles bore, the news, saving, two tabs at once, and links.
 
 ## The figures

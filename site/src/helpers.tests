@@ -1,5 +1,5 @@
 import json
-import test_tabs { BrowserTab, css, open_blank_tab }
+import test_tabs { BrowserTab, css, open_tab }
 import ./rules/garden { Garden }
 import ./rules/helpers as rules_helpers
 import ./rules/reed { Age }
@@ -7,9 +7,8 @@ import ./rules/reed { Age }
 // Opens the page with this garden saved, or with a newcomer's. The gusts are turned off, which
 // leaves a steady west wind of 5.5 m/s.
 pub fn open_garden(garden: Garden? = none) -> BrowserTab {
-  tab = open_blank_tab()
-  if garden is some(saved) { tab.store(:local, "garden", json.encode(saved)) }
-  tab.visit("/")
+  tab = open_tab("/")
+  if garden is some(saved) { tab.store(:unsent, "garden", json.encode(saved)) }
   tab.set_frame_rate(5)
   tab.click("Gusts")
   tab

@@ -16,14 +16,22 @@ const first_place = 16
 const drifting_day = 3s
 const visit_prefix = "visit="
 
-live saved = storage.slot("garden", starter.garden(), on.outside_change: @latest_news = [])
+// Only `:unsent` outlasts a crash. A garden that an earlier version left in `:local` is never
+// written to, and stands in until there's one in `:unsent`.
+live earlier = storage.slot("garden", starter.garden())
+
+live saved =
+  storage.slot("garden", @earlier.value, area: :unsent, on.outside_change: @latest_news = [])
 
 // A link can hold a friend's garden, which is then shown in place of this browser's own.
 live link_text = router.fragment().strip_prefix(visit_prefix).map(text => Text(text))
 live visited = if @link_text is some(text) { postcard.read(text) } else { none }
 
 pub live is_visiting = @visited is not none
-pub live is_save_unreadable = @saved.is_unreadable
+
+pub live is_save_unreadable =
+  @saved.is_unreadable or (@saved.found is none and @earlier.is_unreadable)
+
 pub live is_link_damaged = @link_text is not none and not @is_visiting
 
 // The garden that's shown and heard. Every change below is made to the saved one.

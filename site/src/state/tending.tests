@@ -1,4 +1,4 @@
-import test_tabs { BrowserTab, open_tab }
+import test_tabs { BrowserTab, css, open_blank_tab, open_tab }
 import ../helpers { open_garden, saved_garden }
 import ../rules/bed { plot_count }
 import ../rules/names
@@ -73,4 +73,35 @@ test "a pinch made in one tab outlasts what another goes on to do" {
   second.click("Next week")
   plant = saved_garden(first)?.reed_at(16) else panic("the reed is gone")
   expect plant.is_pinched and plant.green_length == 660 and plant.age >= 21
+}
+
+// As the page wrote it when it kept its garden in `:local`.
+fn earlier_save() -> Text {
+  sown =
+    `{"sown":{"wall":{"bore":22,"flare":80,"ribs":20,"thickness":70},"origin":{"wild":"horn"}}}`
+  flute = `{"wall":{"bore":75,"flare":45,"ribs":15,"thickness":55},"origin":{"wild":"flute"}}`
+  teal = `{"standing":{"number":3,"seed":`
+    + flute
+    + `,"green_length":487,"age":14,"water":0,`
+    + `"is_pinched":true,"holes":[{"height":237,"is_waxed":true}]}}`
+  tin = `[{"wall":{"bore":78,"flare":45,"ribs":16,"thickness":53},"origin":{"crossed":[3,3]}}]`
+  plots = "[{sown},{`"bare",`.repeat(15)}{teal}{`,"bare"`.repeat(3)}]"
+  `{"plots":` + plots + `,"tin":` + tin + `,"day":9,"next_number":4}`
+}
+
+test "a garden that an earlier version saved carries on, until the gardener starts over" {
+  tab = open_blank_tab()
+  tab.store(:local, "garden", earlier_save())
+  tab.visit("/")
+  expect tab.texts(css("#date, aside h2, #note")) == ["Week 2, day 3", "Teal", "F4 −31¢"]
+  expect tab.is_checked("Wax over hole 1") and not tab.is_visible("Pinch the tip")
+
+  tab.click("Next day")
+  tab.reload()
+  expect tab.is_visible("Week 2, day 4") and tab.is_visible("Row 1, plot 1: Alder")
+  expect saved_garden(tab)?.tin.map(seed => seed.origin) == [:crossed(3, 3)]
+
+  for step in ["A bare bed", "Start over"] { tab.click(step) }
+  tab.reload()
+  expect tab.count(css(".stalk")) == 0 and tab.stored(:local, "garden") == earlier_save()
 }

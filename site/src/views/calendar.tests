@@ -1,4 +1,4 @@
-import test_tabs { css, open_tab, wait }
+import test_tabs { TabStorageArea, css, open_tab, wait }
 import ../helpers { open_garden, pair, sung_notes }
 
 with test_tabs
@@ -45,7 +45,7 @@ test "two tabs tend the same garden" {
 
 test "a saved garden that can't be read gives way to a new one" {
   tab = open_garden()
-  tab.store(:local, "garden", `{"plots":[],"next_number":0}`)
+  tab.store(each(TabStorageArea.unsent, :local), "garden", `{"plots":[],"next_number":0}`)
   tab.reload()
   expect tab.count(css(".stalk")) == 10
   expect tab.texts(css(".alert")) == ["Your saved garden couldn't be read, so here is a new one."]
