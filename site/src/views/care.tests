@@ -1,6 +1,7 @@
 import test_tabs { css }
 import ../helpers { open_garden, pair, sung_notes }
 import ../rules/garden { Garden }
+import ../rules/helpers as rules_helpers
 import ../rules/reed { Seed }
 
 with test_tabs
@@ -62,4 +63,13 @@ test "water isn't forecast past the reed's last night of growth" {
   tab = open_garden(pair(age: 19))
   tab.click("Soak")
   expect tab.texts(css(".forecast span")) == ["Its note tomorrow:", "Its note in 2 days:"]
+}
+
+test "a forecast's interval is over the reed that will be the deepest by then" {
+  tab = open_garden(rules_helpers.flutes([(14, 700), (15, 690), (16, 450)]))
+  for step in ["Row 4, plot 1: Heron", "Soak", "Row 4, plot 2: Curlew"] { tab.click(step) }
+
+  // Overnight Heron grows to 788 mm, and passes Bittern at 710. Curlew's 457 sounds 364.9 Hz, and
+  // Heron 214.1.
+  expect tab.texts(css(".forecast small")) == ["39¢ above the major sixth"]
 }
