@@ -1,8 +1,11 @@
+import json
+import random
 import test_tabs { css }
 import ../helpers { open_garden, pair, sung_notes }
 import ../rules/garden { Garden }
 import ../rules/helpers as rules_helpers
 import ../rules/reed { Seed }
+import ../rules/wall { Wild }
 
 with test_tabs
 
@@ -72,4 +75,37 @@ test "a forecast's interval is over the reed that will be the deepest by then" {
   // Overnight Heron grows to 788 mm, and passes Bittern at 710. Curlew's 457 sounds 364.9 Hz, and
   // Heron 214.1.
   expect tab.texts(css(".forecast small")) == ["39¢ above the major sixth"]
+}
+
+// A sown seed, and four short reeds whose notes are close enough to cross as they grow and dry.
+fn close_race(luck: Int) -> Garden {
+  var rng = random.new(luck), reeds = List<(bed.Place, Reed)>()
+  for number, place in [16, 0, 1, 2] {
+    seed = Seed.wild(Wild.all[rng.below(4)])
+    var plant = Reed(number, seed, length: rng.between(160, 175), age: rng.below(24))
+    if rng.chance(0.4) { plant.pinch() }
+    plant.pour(rng.between(0, 24))
+    reeds.push((place, plant))
+  }
+
+  var race = Garden(reeds)
+  race.sow_wild(3, :flute)
+  race
+}
+
+test "whatever a forecast says is what the panel says when that day comes" {
+  set_time_limit(120s)
+  race = close_race(each(0..12))
+  tab = open_garden(race)
+  forecasts = tab.texts(css(".forecast"))
+  expect not forecasts.is_empty()
+  for forecast in forecasts {
+    (date, foretold) = forecast.cut_text(": ")
+    nights = date.words().list().filter_map(word => word.to_int()).first() else 1
+    tab.store(:unsent, "garden", json.encode(race))
+    for _ in 0..nights / 7 { tab.click("Next week") }
+    for _ in 0..nights % 7 { tab.click("Next day") }
+    [note, _, _, harmony] = tab.texts(css("#note, aside dd")) else panic("the reed isn't shown")
+    expect foretold == if harmony == "the deepest in the bed" { note } else { "{note} {harmony}" }
+  }
 }
