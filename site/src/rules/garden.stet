@@ -80,6 +80,15 @@ pub fn Garden.deepest(self) -> Reed? {
   @reeds().map(((_, plant)) => copy plant).min_by(plant => plant.pitch())
 }
 
+// The reed that will be the deepest, as it will be then, if the garden is left alone. Luck only
+// decides about beetles, which don't change a stem's own note.
+pub fn Garden.deepest_after(self, nights: Int) -> Reed? {
+  var later = copy self
+  for _ in 0..nights { later.pass_night(0) }
+
+  later.deepest()
+}
+
 pub fn Garden.sow_wild(edit self, place: Place, kind: Wild) {
   claim changes_only(place, old self, self)
   claim @plots[place]

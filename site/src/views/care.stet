@@ -75,8 +75,8 @@ view Forecast(plant: Reed, nights: Int) {
       if @later.stage() == :dry { "Dry {@date}: " } else { "Its note {@date}: " }
     </span>
     <b>{notes.name(@later.pitch())}</b>
-    if tending.garden.deepest() is some(root) and root.number != plant.number {
-      <small>" " {notes.harmony(@later.pitch(), root.after_nights(nights).pitch())}</small>
+    if tending.garden.deepest_after(nights) is some(root) and root.number != plant.number {
+      <small>" " {notes.harmony(@later.pitch(), root.pitch())}</small>
     }
   </p>
 }
