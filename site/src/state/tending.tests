@@ -1,4 +1,4 @@
-import test_tabs { BrowserTab, css, open_blank_tab, open_tab }
+import test_tabs { BrowserTab, css, open_blank_tab, open_tab, wait }
 import ../helpers { open_garden, saved_garden }
 import ../rules/bed { plot_count }
 import ../rules/names
@@ -104,4 +104,19 @@ test "a garden that an earlier version saved carries on, until the gardener star
   for step in ["A bare bed", "Start over"] { tab.click(step) }
   tab.reload()
   expect tab.count(css(".stalk")) == 0 and tab.stored(:local, "garden") == earlier_save()
+}
+
+test "an unreadable garden gives way only to a press under a warning, and its text is kept" {
+  fragment = each("", "visit=damaged", "visit={postcard.write(full_bed())}")
+  tab = open_garden(full_bed())
+  if each(false, true) { tab.click("Let days drift") }
+  tab.store(:unsent, "garden", "from a later version")
+  tab.visit("/#{fragment}")
+  wait(7s)
+  expect tab.stored(:unsent, "garden") == "from a later version"
+  expect tab.has_text(css("body"), "Your saved garden couldn't be read")
+
+  tab.click(if tab.is_visible("Next day") { "Next day" } else { "Take a seed home" })
+  expect saved_garden(tab) is not none
+  expect tab.stored(:unsent, "garden.unread") == "from a later version"
 }
