@@ -56,8 +56,9 @@ Sound needs an https address, or localhost.
   put another garden in the saved one's place. Page tests compare what's saved after each control,
   in every plot.
 - They don't cover the browser's storage. If two tabs save within a few milliseconds, or storage is
-  full, a change can be lost, even a pinch. A saved garden that can't be read gives way to a new
-  one, with a warning but no question.
+  full, a change can be lost, even a pinch. A saved garden that can't be read gives way at the
+  gardener's next change, with a warning but no question. Its text stays in the browser's storage,
+  but the page has no way to bring it back.
 - They say what a call does if it returns. Only working out the chord is also proved not to panic.
 
 ### Only tested

@@ -82,9 +82,11 @@ view Warnings() {
       "That link is damaged or cut short, so this is your own garden."
     </p>
   }
-  if tending.is_save_unreadable and not tending.is_visiting {
+  if tending.is_save_unreadable {
     <p class="alert warning" role="alert">
-      "Your saved garden couldn't be read, so here is a new one."
+      "Your saved garden couldn't be read. "
+      if tending.is_visiting { "Taking a seed home" } else { "Tending this one" }
+      " will replace it."
     </p>
   }
 }

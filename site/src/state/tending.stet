@@ -106,3 +106,10 @@ task drift {
     pass_nights(1)
   }
 }
+
+// A garden that can't be read gives way only to the gardener, who has been warned.
+task stop_drifting_if_unreadable {
+  run while @is_save_unreadable
+
+  @is_drifting = false
+}

@@ -48,7 +48,8 @@ test "a saved garden that can't be read gives way to a new one" {
   tab.store(each(TabStorageArea.unsent, :local), "garden", `{"plots":[],"next_number":0}`)
   tab.reload()
   expect tab.count(css(".stalk")) == 10
-  expect tab.texts(css(".alert")) == ["Your saved garden couldn't be read, so here is a new one."]
+  expect tab.texts(css(".alert"))
+    == ["Your saved garden couldn't be read. Tending this one will replace it."]
   tab.click("Next day")
   expect tab.count(css(".alert")) == 0
 }
