@@ -36,10 +36,10 @@ fn listen(garden: Garden, speed: wind.Speed = 100, channel: Int = 0) -> List<F64
 }
 
 // The amplitude of one frequency in the samples.
-fn strength_at(samples: [F64], hertz: F64) -> F64 {
+fn strength_at(samples: [F64], hertz: F64, sample_rate: Int = rate) -> F64 {
   var real = 0.0, imaginary = 0.0
   for index, sample in samples {
-    angle = tau * hertz * F64(index) / F64(rate)
+    angle = tau * hertz * F64(index) / F64(sample_rate)
     real += sample * angle.cos()
     imaginary += sample * angle.sin()
   }
@@ -144,4 +144,16 @@ test "a full bed of holed reeds in a gale doesn't distort" {
   }
 
   expect 0.05 < peak(listen(Garden(reeds), speed: 150)) < 1.0
+}
+
+// A headset that's being used for a call takes as few as 8,000 samples a second.
+test "an overtone that's too high for the speakers doesn't come back as another tone" {
+  garden = Garden([(2, Reed(0, Seed { wall: plain, origin: :gift }, length: 168))])
+  var synth = Synth(8000.0)
+  blow(edit synth, garden, 100)
+  heard = next_second(edit synth)
+
+  // The stem sounds 980 Hz. Its fifth harmonic, at 4900, would fold back to 3100.
+  expect strength_at(heard, 980.0, sample_rate: 8000) > 0.02
+  expect strength_at(heard, 3100.0, sample_rate: 8000) < 0.0005
 }
