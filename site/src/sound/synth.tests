@@ -157,3 +157,28 @@ test "an overtone that's too high for the speakers doesn't come back as another 
   expect strength_at(heard, 980.0, sample_rate: 8000) > 0.02
   expect strength_at(heard, 3100.0, sample_rate: 8000) < 0.0005
 }
+
+test "at any sample rate, all that's heard of a reed is its own harmonics" {
+  (sample_rate, length) = (each(8000, 11_025, 16_000, 22_050, 48_000), each(160, 205, 290, 610))
+  seed = Seed { wall: Wall { ..plain, bore: 0 }, origin: :gift }
+  plant = Reed(0, seed, length: length)
+
+  // The voice has just been singing a deeper note, with the same wall.
+  var synth = Synth(F64(sample_rate))
+  blow(edit synth, Garden([(2, Reed(1, seed, length: 1400))]), 100)
+  blow(edit synth, Garden([(2, plant)]), 100)
+  for _ in 0..4 { _ = next_second(edit synth) }
+  heard = next_second(edit synth)
+
+  var in_tune = 0.0
+  for harmonic in 1..=8 {
+    hertz = F64(harmonic * plant.pitch()) / 1000.0
+    if hertz >= F64(sample_rate) / 2.0 { break }
+    strength = strength_at(heard, hertz, sample_rate: sample_rate)
+    expect strength > 0.001
+    in_tune += strength * strength / 2.0
+  }
+
+  // The little power that's left over is the breath.
+  expect in_tune > 0.999 * heard.sum(sample => sample * sample) / F64(heard.size)
+}
