@@ -66,14 +66,17 @@ pub fn Synth.play(edit self, notes: [Note], air: F64) {
   for note in notes {
     if @voices.find_where(voice => voice.note.voice == note.voice) is some(index) {
       edit voice = @voices[index]
-      if voice.note.harmonics != note.harmonics { voice.wave = wave_of(note.harmonics) }
+      if (voice.note.hertz, voice.note.harmonics) != (note.hertz, note.harmonics) {
+        voice.wave = wave_of(note, @sample_rate)
+      }
+
       voice.note = note
     } else {
       // Pure intervals that all began in step would add up to a buzz.
       flutter_angle = tau * @noise.next()
       @voices.push(Voice {
         note,
-        wave: wave_of(note.harmonics),
+        wave: wave_of(note, @sample_rate),
         phase: @noise.state,
         flutter_angle,
       })
@@ -81,10 +84,12 @@ pub fn Synth.play(edit self, notes: [Note], air: F64) {
   }
 }
 
-// One cycle, with its first point repeated at the end.
-fn wave_of(harmonics: [F64]) -> List<F64> {
+// One cycle, with its first point repeated at the end. A harmonic above half the sample rate is
+// left out, since it would be heard as some other tone.
+fn wave_of(note: Note, sample_rate: F64) -> List<F64> {
   var wave = List.filled(wave_points + 1, 0.0)
-  for index, strength in harmonics {
+  for index, strength in note.harmonics {
+    if F64(index + 1) * note.hertz >= sample_rate / 2.0 { break }
     for point, edit height in wave { height += strength * sine[point * (index + 1) % wave_points] }
   }
 
