@@ -1,5 +1,6 @@
-import test_tabs { css }
+import test_tabs { css, role, wait }
 import ../helpers { open_garden, pair }
+import ../rules/wall { Wild }
 
 with test_tabs
 
@@ -44,4 +45,15 @@ test "a full tin takes no more until a seed is thrown away, and a double click t
   expect tab.is_disabled("By itself") and tab.is_visible("Your seed tin: 12 of 12")
   tab.double_click("Throw away seed 1")
   expect tab.is_enabled("By itself") and tab.is_visible("Your seed tin: 11 of 12")
+}
+
+test "the keyboard can find out a saved seed's genes, without a bare plot to sow it in" {
+  var garden = pair(age: 14)
+  _ = garden.accept_gift(Wild.horn.wall)
+  tab = open_garden(garden)
+  tab.click("Breed")
+  tab.focus("Throw away seed 1")
+  tab.press("shift+tab")
+  wait(1s)
+  expect tab.texts(role(:tooltip)) == ["Bore 22, flare 80, ribs 20, wall 70"]
 }
