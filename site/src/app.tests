@@ -43,3 +43,12 @@ test "no run of clicks, keys and reloads breaks the page" {
   set_time_limit(120s)
   open_garden().run_random_steps(60)
 }
+
+test "whatever has a tooltip can be reached with the Tab key" {
+  tab = open_garden()
+  for step in ["Row 4, plot 3: Teal", "Breed", "By itself", "Row 1, plot 1: bare", "Sow Fen horn"] {
+    tab.click(step)
+    expect tab.count(css("[data-tip]")) > 0
+    expect tab.texts(css(`[data-tip]:not(button):not([tabindex="0"])`)).is_empty()
+  }
+}
