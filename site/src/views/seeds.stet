@@ -69,7 +69,7 @@ pub view Genes(wall: Wall) {
 }
 
 view GeneBar(name: Str, gene: Gene, effect: Str) {
-  <p class="gene" data-tip={effect}>
+  <p class="gene" tabindex="0" data-tip={effect}>
     <span>{name}" "</span>
     <span class="bar"><i style.width="{gene}%"></i></span>
     <span class="number">"{gene}"</span>

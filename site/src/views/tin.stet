@@ -35,7 +35,7 @@ view SavedSeed(seed: Seed, number: Int, sow_in: Place?) {
         <SeedLabel seed={seed}/>
       </button>
     } else {
-      <div data-tip={@genes}><SeedLabel seed={seed}/></div>
+      <div tabindex="0" data-tip={@genes}><SeedLabel seed={seed}/></div>
     }
     // The next seed slides under the pointer, so the second half of a double click is ignored.
     <button
