@@ -29,9 +29,32 @@ spec fn is_done(chore: Chore, before: Garden, after: Garden) -> Bool {
   }
 }
 
+// A seed leaves the tin only if it's the one that's being sown or thrown away.
+spec fn keeps_seeds(chore: Chore, before: Garden, after: Garden) -> Bool {
+  match chore {
+    :sow_saved(place, seed) => after.tin == before.tin
+      or (is_permutation(after.tin + [seed], before.tin) and after.plots[place] == :sown(seed))
+    :discard_seed(seed) => after.tin == before.tin or is_permutation(after.tin + [seed], before.tin)
+    else => after.tin.size >= before.tin.size and after.tin[..before.tin.size] == before.tin
+  }
+}
+
+// No reed is pinched, and no wax goes on or comes off, unless that's the chore.
+spec fn keeps_pinches_and_wax(chore: Chore, before: Garden, after: Garden) -> Bool {
+  every place in 0..bed.plot_count {
+    if before.plots[place] is :standing(was) and after.plots[place] is :standing(now) {
+      (chore is :pinch(_) or now.is_pinched == was.is_pinched)
+        and (chore is :set_wax(_, _, _)
+          or every index, hole in was.holes { index < now.holes.size and now.holes[index] == hole })
+    }
+  }
+}
+
 // Returns false if a seed that was meant for the tin couldn't be had, or didn't fit.
 pub fn Chore.carry_out(self, edit tended: Garden) -> Bool {
   claim is_done(self, old tended, tended)
+  claim keeps_seeds(self, old tended, tended)
+  claim keeps_pinches_and_wax(self, old tended, tended)
 
   match self {
     :sow_wild(place, kind) => tended.sow_wild(place, kind)
