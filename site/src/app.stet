@@ -3,6 +3,7 @@ import site
 import widgets/dialog
 import widgets/toasts
 import widgets/tooltips
+import ./rules/chore
 import ./rules/garden { Garden }
 import ./state/commands
 import ./state/tending
@@ -27,6 +28,13 @@ claim before tending.start_over(_) { dialog.confirm(accept: "Start over") return
 // A yes for one plot doesn't do for another.
 claim before Garden.clear(_, place) { clearing.confirm_clearing(place) returned true }
 claim never uses Garden.clear except [tending.clear]
+
+// Nor does a yes for one reed or seed do for another that has taken its place.
+claim before chore.clear_as_seen(_, place, seen) {
+  clearing.confirm_clearing(place, seen) returned true
+}
+
+claim never uses Garden.clear except [chore.clear_as_seen]
 
 // The only other way to the saved garden is `tend`, which keeps every reed.
 claim never uses Storage.set except [tending.tend, tending.clear, tending.start_over]

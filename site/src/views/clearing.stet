@@ -3,7 +3,7 @@ import icons { Icon }
 import widgets/dialog
 import widgets/toasts
 import ../rules/bed { Place }
-import ../rules/garden { Garden }
+import ../rules/garden { Garden, Plot }
 import ../rules/names
 import ../rules/starter
 import ../state/tending
@@ -22,13 +22,18 @@ action ask_to_clear(place: Place) {
   skip if running
 
   seen = copy tending.garden.plots[place]
-  if not await confirm_clearing(place) { return }
+  if not await confirm_clearing(place, seen) { return }
   if not tending.clear(place, seen) { toasts.show("That plot has changed, so it was left alone.") }
 }
 
-fn confirm_clearing(place: Place) -> Bool {
-  number = tending.garden.reed_at(place)?.number
-  question = if number is some(known) { "Cut down {names.of(known)}?" } else { "Dig up this seed?" }
+// The place is only for app.stet's claims, which tie a yes to its plot.
+fn confirm_clearing(_place: Place, seen: Plot) -> Bool {
+  question = if seen is :standing(plant) {
+    "Cut down {names.of(plant.number)}?"
+  } else {
+    "Dig up this seed?"
+  }
+
   detail = "It will be gone for good, and the plot will be bare."
   await dialog.confirm(question, detail: detail, accept: "Clear the plot", is_destructive: true)
 }
