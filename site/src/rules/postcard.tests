@@ -21,3 +21,13 @@ test "a reed may have the largest number there is" {
   plant = Reed(1 << 56, Seed.wild(:flute))
   expect read(codec.base64_url(bytes.encode(Postcard { reeds: [(0, plant)] })))?.reed_at(0) == plant
 }
+
+// A link that has been sent can't be sent again, and a round trip wouldn't notice a new format.
+test "a link that the page has already given out still reads" {
+  var plant = Reed(3, Seed.wild(:flute), length: 487, age: 14)
+  plant.bore_hole(237)
+  plant.set_wax(0, true)
+  plant.pinch()
+  sent = "gd5AYWIQhwAz3WV2a0Kq1tPp7CbtoQL_bjujGO0BDgMBAIIwQzOKweVowHzyhFQPk5QayLTRGEsPGDcYLRnnAQ"
+  expect read(sent)?.reeds() == [(16, plant)]
+}
