@@ -16,6 +16,22 @@ home. The **?** button has a short guide and the keys.
 
 Sound needs an https address, or localhost.
 
+## Open questions for the owner
+
+1. **Should days stop drifting in a tab that isn't in front?** Now they go on, so that the garden
+   can be left playing. But if such a night falls within about 5 ms of a pinch in another tab, it
+   can undo the pinch. That's up to one change in 500, while a second tab drifts.
+2. **Should throwing a seed away ask first?** Now one press does it, and a bred seed can't be had
+   again. Cutting a reed and digging up a seed both ask.
+3. **Should a garden that can't be read be offered as a file, or only replaced after a yes?** Now
+   there's a warning, and the next change replaces it. Its text stays in the browser's storage, but
+   the page has no way to bring it back.
+4. **Should each garden have an identity of its own?** Now a reed is known by its plot, name and
+   seed. So if another tab starts over and grows its twin while "Cut it down" is asking, a yes cuts
+   the twin. Telling them apart needs a new field in the saved garden.
+5. **Should "The eight chords" list beetle holes?** Now it has a row for each stem, so a wind's
+   column leaves out the holes' notes, which are heard and shown under the picture.
+
 ## The rules that it keeps
 
 ### Proved, for every garden and every wind
@@ -44,10 +60,12 @@ Sound needs an https address, or localhost.
   reed, and the tin has room. Each of its genes is between theirs, give or take 8 in 100, and a seed
   sprouts with the wall that it had. That seedlings vary is only tested.
 - **Watering, waxing, sowing and clearing change just the one plot.** Sowing a saved seed, or
-  throwing it away, takes just that seed from the tin.
+  throwing it away, takes just that seed from the tin. No other chore takes a seed from the tin, and
+  none but a pinch pinches a reed.
 - **The saved garden loses no reed or sown seed without a yes** in a dialog. The page can write to
   it in three ways: by a chore, which keeps them all; by clearing a plot, after a yes for that plot,
-  if it still holds the reed or seed that was seen; and by starting over, after a yes to that.
+  if it still holds the reed or seed that was asked about; and by starting over, after a yes to
+  that. The questions' wording is only tested.
 
 ### Where the proofs stop
 
@@ -56,18 +74,17 @@ Sound needs an https address, or localhost.
   put another garden in the saved one's place. Page tests compare what's saved after each control,
   in every plot.
 - They don't cover the browser's storage. If two tabs save within a few milliseconds, or storage is
-  full, a change can be lost, even a pinch. A saved garden that can't be read gives way at the
-  gardener's next change, with a warning but no question. Its text stays in the browser's storage,
-  but the page has no way to bring it back.
+  full, or the browser is killed in the instant after a change, that change can be lost, even a
+  pinch. A saved garden that can't be read is replaced after a warning, and not a yes.
 - They say what a call does if it returns. Only working out the chord is also proved not to panic.
 
 ### Only tested
 
 - **That you hear the chord.** A `tested claim` in state/speaker.stet compares the notes to be
   played with the chord after each step of a page test. Other tests measure the synthesizer's
-  samples for pitch, overtones, flutter, silence and clipping, and test/hear.mjs listens to the
-  built page in Chromium. They can't say whether it's beautiful, and nobody has yet judged it by
-  ear.
+  samples for pitch, overtones, stray tones, flutter, silence and clipping, and test/hear.mjs
+  listens to the built page in Chromium. They can't say whether it's beautiful, and nobody has yet
+  judged it by ear.
 - **The figures that aren't proved above.** Thresholds, joints and shrinking have tables that were
   worked out by hand, and a plain model of the figures checks the chords of crowded beds at every
   speed.
@@ -113,6 +130,10 @@ down, and is done where it's written.
   under half a second, so as not to click. The only other sound is the unpitched rush of the air.
 - If another tab has put something else in a plot while you're asked whether to clear it, the plot
   is left alone. A reed with the same name and seed counts as the same reed.
+- A forecast's interval is over the reed that will be the deepest on that day.
+- If the saved garden can't be read, days stop drifting, so that only a press replaces it.
+- A garden that an earlier version of the page saved carries on. That version doesn't see what's
+  done to it afterward.
 - A link holds the reeds as they were when it was copied. It can't be tended, and never replaces the
   visitor's own garden.
 
