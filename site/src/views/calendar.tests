@@ -22,6 +22,32 @@ test "days drift by every three seconds, until they're stopped" {
   expect tab.texts(css("#date")) == ["Week 1, day 4"]
 }
 
+test "days wait while their tab is behind another, and none is made up" {
+  tab = open_garden()
+  tab.click("Let days drift")
+  tab.hide()
+  wait(30s)
+  tab.show()
+  expect tab.texts(css("#date")) == ["Week 1, day 1"] and tab.is_checked("Let days drift")
+  wait(2s)
+  expect tab.texts(css("#date")) == ["Week 1, day 1"]
+  wait(2s)
+  expect tab.texts(css("#date")) == ["Week 1, day 2"]
+}
+
+test "a forgotten tab leaves alone the garden that's tended in front of it" {
+  forgotten = open_garden()
+  forgotten.click("Let days drift")
+  forgotten.hide()
+  front = open_garden()
+  for step in ["Next day", "Pinch the tip"] { front.click(step) }
+  wait(30s)
+  if each(false, true) { front.reload() }
+  expect front.texts(css("#date, aside h2")) == ["Week 1, day 2", "Sorrel"]
+  expect front.texts(css("aside dd"))[0] == "30.9 cm, 2 joints"
+  expect front.is_visible("It was pinched at 2 joints, and will never have more.")
+}
+
 test "the chord sinks as its reeds grow, and rises as they dry" {
   growing = open_garden(pair())
   growing.click("Next week")
