@@ -120,3 +120,34 @@ test "an unreadable garden gives way only to a press under a warning, and its te
   expect saved_garden(tab) is not none
   expect tab.stored(:unsent, "garden.unread") == "from a later version"
 }
+
+type Seconds = Int where 0 <= it <= 7
+
+// A stretch of time for which the tab and its switch stay as they are.
+data Spell { is_hidden: Bool, is_off: Bool, seconds: Seconds }
+
+test "a day drifts by for each three unbroken seconds in sight, and at no other time" (
+  spells: (Spell, Spell, Spell, Spell),
+) {
+  set_time_limit(120s)
+  tab = open_garden(Garden([]))
+  var days = 0, seconds_drifted = 0
+  for spell in [spells.0, spells.1, spells.2, spells.3] {
+    if tab.is_checked("Let days drift") == spell.is_off {
+      tab.show()
+      tab.click("Let days drift")
+    }
+
+    if spell.is_hidden { tab.hide() } else { tab.show() }
+    is_resting = spell.is_hidden or spell.is_off
+    if is_resting { seconds_drifted = 0 }
+    for _ in 0..spell.seconds {
+      wait(1s)
+      if not is_resting { seconds_drifted += 1 }
+      if seconds_drifted == 3 { (days, seconds_drifted) = (days + 1, 0) }
+      expect saved_garden(tab)?.day == days
+    }
+
+    expect tab.is_checked("Let days drift") != spell.is_off
+  }
+}
