@@ -18,18 +18,15 @@ Sound needs an https address, or localhost.
 
 ## Open questions for the owner
 
-1. **Should days stop drifting in a tab that isn't in front?** Now they go on, so that the garden
-   can be left playing. But if such a night falls within about 5 ms of a pinch in another tab, it
-   can undo the pinch. That's up to one change in 500, while a second tab drifts.
-2. **Should throwing a seed away ask first?** Now one press does it, and a bred seed can't be had
+1. **Should throwing a seed away ask first?** Now one press does it, and a bred seed can't be had
    again. Cutting a reed and digging up a seed both ask.
-3. **Should a garden that can't be read be offered as a file, or only replaced after a yes?** Now
+2. **Should a garden that can't be read be offered as a file, or only replaced after a yes?** Now
    there's a warning, and the next change replaces it. Its text stays in the browser's storage, but
    the page has no way to bring it back.
-4. **Should each garden have an identity of its own?** Now a reed is known by its plot, name and
+3. **Should each garden have an identity of its own?** Now a reed is known by its plot, name and
    seed. So if another tab starts over and grows its twin while "Cut it down" is asking, a yes cuts
    the twin. Telling them apart needs a new field in the saved garden.
-5. **Should "The eight chords" list beetle holes?** Now it has a row for each stem, so a wind's
+4. **Should "The eight chords" list beetle holes?** Now it has a row for each stem, so a wind's
    column leaves out the holes' notes, which are heard and shown under the picture.
 
 ## The rules that it keeps
@@ -76,6 +73,9 @@ Sound needs an https address, or localhost.
 - They don't cover the browser's storage. If two tabs save within a few milliseconds, or storage is
   full, or the browser is killed in the instant after a change, that change can be lost, even a
   pinch. A saved garden that can't be read is replaced after a warning, and not a yes.
+- Two windows that can both be seen can still save at once. If days drift in one, and a night falls
+  within about 5 ms of a pinch in the other, it can undo the pinch. That's up to one change in 500,
+  so let days drift only in the window that you're tending.
 - They say what a call does if it returns. Only working out the chord is also proved not to panic.
 
 ### Only tested
@@ -89,7 +89,7 @@ Sound needs an https address, or localhost.
   worked out by hand, and a plain model of the figures checks the chords of crowded beds at every
   speed.
 - **That each control asks for the right change, in the plot that's chosen,** and that days pass
-  only when you ask.
+  only when you ask, and never in a tab that can't be seen.
 - **All that the page shows:** the picture, the keyboard, the forecasts and the table.
 - **That the garden outlasts a crash.** test/crash.mjs kills Chromium a few seconds after a pinch.
 - Gusts, where and how often beetles bore, the news, saving, two tabs at once, and links.
@@ -119,6 +119,9 @@ down, and is done where it's written.
 ## What was decided where the brief is silent
 
 - Days pass only when you ask, and never while the page is closed.
+- Days drift only while their tab can be seen. While it's behind another or minimized, its switch
+  stays on and its sound goes on. When it's seen again, the next day comes a full three seconds
+  later, and no missed days are made up.
 - A stem is an open pipe, whose pitch is 343 m/s over twice its length, with a small correction for
   its bore.
 - The dew alone makes a reed grow, so only a pinch holds a young reed's note.

@@ -4,7 +4,7 @@
 import { setTimeout as sleep } from "node:timers/promises";
 import { waitFor, withPage } from "./support/browser.mjs";
 
-await withPage("", async (run, crash) => {
+await withPage("", async (run, { crash }) => {
   const textOf = id => run(`document.getElementById("${id}")?.textContent`);
 
   await waitFor("Week 1, day 1", () => textOf("date"));

@@ -1,6 +1,7 @@
 #!/usr/bin/env node
 // Listens to the built page. A page test can't hear, so this is what shows that the tones on the
 // screen reach the speakers, and that the other reeds' don't.
+import { setTimeout as sleep } from "node:timers/promises";
 import { waitFor, withPage } from "./support/browser.mjs";
 
 // Whatever the page connects to the speakers also goes to an analyser.
@@ -24,7 +25,7 @@ const tap = `
 const hertzOf = { Bittern: 135.0, Heron: 202.5, Teal: 303.5, Alder: 337.6, Snipe: 472.5 };
 const audible = -56;
 
-await withPage(tap, async run => {
+await withPage(tap, async (run, { behindAnotherTab }) => {
   async function singers() {
     const levels = await run(`[${Object.values(hertzOf)}].map(decibelsAt)`);
     return Object.keys(hertzOf).filter((_, index) => levels[index] > audible).join(" ");
@@ -56,4 +57,17 @@ await withPage(tap, async run => {
   await expectAfter("Mute", "");
   await waitFor("suspended", () => run("analyser.context.state"));
   await expectAfter("Listen", "Bittern Heron Teal Snipe");
+
+  // A hidden tab sings on, though its days wait.
+  const date = () => run(`document.getElementById("date").textContent`);
+  await run(`press("Let days drift")`);
+  let dateWhenHidden;
+  await behindAnotherTab(async () => {
+    dateWhenHidden = await date();
+    await sleep(4000);
+    await waitFor("Bittern Heron Teal Snipe", singers);
+    await waitFor("running", () => run("analyser.context.state"));
+    await waitFor(dateWhenHidden, date);
+  });
+  await waitFor(true, async () => await date() !== dateWhenHidden);
 });

@@ -58,8 +58,8 @@ function launch(profile) {
 }
 
 // Opens the page, with `prelude` run before its own script. `use` is given a function that
-// evaluates JavaScript there, as if a person had just clicked, and one that kills the browser and
-// opens the page again.
+// evaluates JavaScript there, as if a person had just clicked. It also gets `crash`, which kills the
+// browser and opens the page again, and `behindAnotherTab`, which hides the page for a while.
 export async function withPage(prelude, use) {
   const server = serve(process.env.SITE);
   await once(server, "listening");
@@ -88,9 +88,16 @@ export async function withPage(prelude, use) {
     await open();
   }
 
+  async function behindAnotherTab(meanwhile) {
+    await browser.send("Target.createTarget", { url: "about:blank" });
+    await waitFor("hidden", () => run("document.visibilityState"));
+    await meanwhile();
+    await browser.send("Page.bringToFront", {}, sessionId);
+  }
+
   try {
     await open();
-    await use(run, crash);
+    await use(run, { crash, behindAnotherTab });
   } finally {
     browser.send("Browser.close", {});
     await browser.exited;

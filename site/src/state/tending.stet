@@ -1,6 +1,7 @@
 // The garden, which is kept in the browser, and the plot that the gardener is looking at.
 import router
 import storage
+import tab
 import ../rules/bed { Place }
 import ../rules/chore { Chore }
 import ../rules/garden { Garden, Plot }
@@ -98,8 +99,9 @@ fn new_luck() -> Int { Random.below(1_000_000_000) }
 
 pub fn set_drifting(is_on: Bool) { @is_drifting = is_on }
 
+// A hidden tab passes no days, since its night could be saved over a pinch in another tab.
 task drift {
-  run while @is_drifting and not @is_visiting
+  run while @is_drifting and tab.visible and not @is_visiting
 
   loop {
     await sleep(drifting_day)

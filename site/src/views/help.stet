@@ -58,6 +58,11 @@ pub view Guide(on.close) {
         "sixth weeks a stem dries and shrinks, and its note rises."
       </p>
       <p>
+        <b>"Days drift while you watch. "</b>
+        "“Let days drift” passes a day every three seconds, but only while its tab can be seen. "
+        "Behind another tab or minimized, the sound goes on, and no day passes or is made up later."
+      </p>
+      <p>
         <b>"Listen between the keys. "</b>
         "“A4 +30¢” is 30 hundredths of a semitone above a piano's A4. An interval is called pure "
         "when it's within 14¢ of a simple ratio to the deepest reed, octaves aside."

@@ -24,6 +24,12 @@ test "the guide opens and closes, and keys pressed in it leave the garden alone"
   expect tab.count(role(:dialog)) == 0 and tab.is_visible("Week 1, day 1")
 }
 
+test "the guide says when days drift" {
+  tab = open_garden()
+  tab.click("How it works")
+  expect tab.has_text(role(:dialog), "only while its tab can be seen")
+}
+
 test "the keys turn the wind, water and pass a day, once each however long they're held" {
   tab = open_garden(pair())
   for key in ["e", "e", "q", "w", "w"] { tab.press(key) }
