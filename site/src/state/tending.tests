@@ -1,3 +1,4 @@
+import random
 import test_tabs { BrowserTab, css, open_blank_tab, open_tab, wait }
 import ../helpers { open_garden, saved_garden }
 import ../rules/bed { plot_count }
@@ -121,33 +122,28 @@ test "an unreadable garden gives way only to a press under a warning, and its te
   expect tab.stored(:unsent, "garden.unread") == "from a later version"
 }
 
-type Seconds = Int where 0 <= it <= 7
-
-// A stretch of time for which the tab and its switch stay as they are.
-data Spell { is_hidden: Bool, is_off: Bool, seconds: Seconds }
-
-test "a day drifts by for each three unbroken seconds in sight, and at no other time" (
-  spells: (Spell, Spell, Spell, Spell),
-) {
+// Opening the page is the slow part, so each tab goes through a long run of changes.
+test "a day drifts by for each three unbroken seconds in sight, and at no other time" {
   set_time_limit(120s)
   tab = open_garden(Garden([]))
-  var days = 0, seconds_drifted = 0
-  for spell in [spells.0, spells.1, spells.2, spells.3] {
-    if tab.is_checked("Let days drift") == spell.is_off {
+  var rng = random.new(each(0..4)), days = 0, seconds_drifted = 0
+  for _ in 0..40 {
+    (is_hidden, is_on) = (rng.chance(0.4), rng.chance(0.8))
+    if tab.is_checked("Let days drift") != is_on {
       tab.show()
       tab.click("Let days drift")
     }
 
-    if spell.is_hidden { tab.hide() } else { tab.show() }
-    is_resting = spell.is_hidden or spell.is_off
+    if is_hidden { tab.hide() } else { tab.show() }
+    is_resting = is_hidden or not is_on
     if is_resting { seconds_drifted = 0 }
-    for _ in 0..spell.seconds {
+    for _ in 0..rng.between(0, 7) {
       wait(1s)
       if not is_resting { seconds_drifted += 1 }
       if seconds_drifted == 3 { (days, seconds_drifted) = (days + 1, 0) }
       expect saved_garden(tab)?.day == days
     }
 
-    expect tab.is_checked("Let days drift") != spell.is_off
+    expect tab.is_checked("Let days drift") == is_on
   }
 }
