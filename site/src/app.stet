@@ -3,7 +3,7 @@ import site
 import widgets/dialog
 import widgets/toasts
 import widgets/tooltips
-import ./rules/chore
+import ./rules/chore { Chore }
 import ./rules/garden { Garden }
 import ./state/commands
 import ./state/tending
@@ -35,6 +35,11 @@ claim before chore.clear_as_seen(_, place, seen) {
 }
 
 claim never uses Garden.clear except [chore.clear_as_seen]
+
+// Sowing aside, only one chore takes a seed from the tin, as chore.stet claims. It needs a yes too.
+claim before Chore.carry_out(job, _) {
+  if job is :discard_seed(_) { dialog.confirm(accept: "Throw it away") returned true }
+}
 
 // The only other way to the saved garden is `tend`, which keeps every reed.
 claim never uses Storage.set except [tending.tend, tending.clear, tending.start_over]
