@@ -18,15 +18,13 @@ Sound needs an https address, or localhost.
 
 ## Open questions for the owner
 
-1. **Should throwing a seed away ask first?** Now one press does it, and a bred seed can't be had
-   again. Cutting a reed and digging up a seed both ask.
-2. **Should a garden that can't be read be offered as a file, or only replaced after a yes?** Now
+1. **Should a garden that can't be read be offered as a file, or only replaced after a yes?** Now
    there's a warning, and the next change replaces it. Its text stays in the browser's storage, but
    the page has no way to bring it back.
-3. **Should each garden have an identity of its own?** Now a reed is known by its plot, name and
+2. **Should each garden have an identity of its own?** Now a reed is known by its plot, name and
    seed. So if another tab starts over and grows its twin while "Cut it down" is asking, a yes cuts
    the twin. Telling them apart needs a new field in the saved garden.
-4. **Should "The eight chords" list beetle holes?** Now it has a row for each stem, so a wind's
+3. **Should "The eight chords" list beetle holes?** Now it has a row for each stem, so a wind's
    column leaves out the holes' notes, which are heard and shown under the picture.
 
 ## The rules that it keeps
@@ -63,6 +61,9 @@ Sound needs an https address, or localhost.
   it in three ways: by a chore, which keeps them all; by clearing a plot, after a yes for that plot,
   if it still holds the reed or seed that was asked about; and by starting over, after a yes to
   that. The questions' wording is only tested.
+- **A seed leaves the tin only by being sown, or after a yes** to throwing that seed away or to
+  starting over. The proof knows a seed by its genes and where it came from. Which of two seeds that
+  are just alike is taken, and that the question shows the right title and genes, are only tested.
 
 ### Where the proofs stop
 
@@ -133,6 +134,9 @@ down, and is done where it's written.
   under half a second, so as not to click. The only other sound is the unpitched rush of the air.
 - If another tab has put something else in a plot while you're asked whether to clear it, the plot
   is left alone. A reed with the same name and seed counts as the same reed.
+- Throwing a seed away asks first, and sowing one doesn't. A yes takes that seed even if another tab
+  has moved it up the tin. If it has gone, nothing is taken, and the page says so. Seeds have no
+  identity, so one with the same origin and genes, in the same row or above, counts as the same seed.
 - A forecast's interval is over the reed that will be the deepest on that day.
 - If the saved garden can't be read, days stop drifting, so that only a press replaces it.
 - A garden that an earlier version of the page saved carries on. That version doesn't see what's

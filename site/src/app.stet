@@ -36,10 +36,16 @@ claim before chore.clear_as_seen(_, place, seen) {
 
 claim never uses Garden.clear except [chore.clear_as_seen]
 
-// Sowing aside, only one chore takes a seed from the tin, as chore.stet claims. It needs a yes too.
+// Sowing aside, only one chore takes a seed from the tin, as chore.stet claims. It needs a yes too,
+// and a yes for one seed doesn't do for another.
 claim before Chore.carry_out(job, _) {
-  if job is :discard_seed(_) { dialog.confirm(accept: "Throw it away") returned true }
+  if job is :discard_seed(seed, _) {
+    dialog.confirm(accept: "Throw it away") returned true
+      and clearing.confirm_discarding(seed) returned true
+  }
 }
+
+claim never uses Garden.discard_seed except [Chore.carry_out]
 
 // The only other way to the saved garden is `tend`, which keeps every reed.
 claim never uses Storage.set except [tending.tend, tending.clear, tending.start_over]

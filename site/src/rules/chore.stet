@@ -1,4 +1,4 @@
-// The changes that the page makes to a saved garden. A chore is one that needs no asking, and
+// The changes that the page makes to a saved garden. A chore is one that keeps every reed, and
 // what's proved of those holds for any that's added later.
 import ./bed { Place }
 import ./garden { Garden, Plot, changes_only, is_pinch_of, keeps_other_plots, keeps_reeds }
@@ -13,7 +13,7 @@ pub type Chore =
   | set_wax(Place, hole: Size, is_waxed: Bool)
   | save_seed(mother: Place, father: Place, luck: Int)
   | accept_gift(Wall)
-  | discard_seed(Seed)
+  | discard_seed(Seed, seen_at: Size)
   | pass_night(luck: Int)
 
 // No chore loses a reed or digs up a seed. A pinch takes effect, and only a night moves the date or
@@ -34,7 +34,8 @@ spec fn keeps_seeds(chore: Chore, before: Garden, after: Garden) -> Bool {
   match chore {
     :sow_saved(place, seed) => after.tin == before.tin
       or (is_permutation(after.tin + [seed], before.tin) and after.plots[place] == :sown(seed))
-    :discard_seed(seed) => after.tin == before.tin or is_permutation(after.tin + [seed], before.tin)
+    :discard_seed(seed, _) =>
+      after.tin == before.tin or is_permutation(after.tin + [seed], before.tin)
     else => after.tin.size >= before.tin.size and after.tin[..before.tin.size] == before.tin
   }
 }
@@ -50,7 +51,8 @@ spec fn keeps_pinches_and_wax(chore: Chore, before: Garden, after: Garden) -> Bo
   }
 }
 
-// Returns false if a seed that was meant for the tin couldn't be had, or didn't fit.
+// Returns false if a seed that was meant for the tin couldn't be had, or didn't fit, or if one
+// that was to be thrown away had gone.
 pub fn Chore.carry_out(self, edit tended: Garden) -> Bool {
   claim is_done(self, old tended, tended)
   claim keeps_seeds(self, old tended, tended)
@@ -64,7 +66,7 @@ pub fn Chore.carry_out(self, edit tended: Garden) -> Bool {
     :set_wax(place, hole, is_waxed) => tended.set_wax(place, hole, is_waxed)
     :save_seed(mother, father, luck) => return tended.save_seed(mother, father, luck)
     :accept_gift(gift) => return tended.accept_gift(gift)
-    :discard_seed(seed) => tended.discard_seed(seed)
+    :discard_seed(seed, seen_at) => return tended.discard_seed(seed, seen_at)
     :pass_night(luck) => tended.pass_night(luck)
   }
 

@@ -206,12 +206,17 @@ pub fn Garden.accept_gift(edit self, gift: Wall) -> Bool {
   true
 }
 
-// Throws away one seed, even if the tin has another just like it.
-pub fn Garden.discard_seed(edit self, seed: Seed) {
-  claim if old @tin.has(seed) { is_permutation(@tin + [seed], old @tin) } else { @tin == old @tin }
+// Throws away the seed that was seen at this position, or returns false if it has gone. Seeds only
+// move up the tin, so one just like it that's further down is another seed.
+pub fn Garden.discard_seed(edit self, seed: Seed, seen_at: Size) -> Bool {
+  claim result == any index, held in old @tin { index <= seen_at and held == seed }
+  claim if result { is_permutation(@tin + [seed], old @tin) } else { @tin == old @tin }
   claim identical(self, Garden { ..old self, tin: @tin })
 
-  if @tin.find(seed) is some(index) { _ = @tin.remove(index) }
+  index =
+    @tin[..min(seen_at + 1, @tin.size)].find_last_where(held => held == seed) else return false
+  _ = @tin.remove(index)
+  true
 }
 
 // Overnight a seed sprouts with the wall that it had, and a reed lengthens just if it's growing. A

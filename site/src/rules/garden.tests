@@ -54,7 +54,7 @@ test "the tin holds twelve seeds" {
   var garden = flutes([(0, 400)], age: 14)
   for luck in 0..12 { expect garden.save_seed(0, 0, luck) }
   expect not garden.save_seed(0, 0, 12)
-  garden.discard_seed(copy garden.tin[3])
+  expect garden.discard_seed(copy garden.tin[3], 3)
   expect garden.save_seed(0, 0, 12)
 }
 

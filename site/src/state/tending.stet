@@ -63,7 +63,8 @@ pub fn save_seed(mother: Place, father: Place) -> Bool {
 
 pub fn accept_gift(gift: Wall) -> Bool { tend(:accept_gift(gift)) }
 
-pub fn discard_seed(seed: Seed) { tend(:discard_seed(seed)) }
+// Returns false, and takes nothing, if that seed is no longer in the tin.
+pub fn discard_seed(seed: Seed, seen_at: Size) -> Bool { tend(:discard_seed(seed, seen_at)) }
 
 pub fn pour(place: Place, sips: Water) { tend(:pour(place, sips)) }
 

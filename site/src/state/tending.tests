@@ -46,7 +46,7 @@ test "in every plot, each control makes its own change to the saved garden, and 
   tab.click("By itself")
   expect saved_garden(tab)?.plots == expected.plots
   expect saved_garden(tab)?.tin.get(2)?.origin == :crossed(place, place)
-  tab.click("Throw away seed 3")
+  for step in ["Throw away seed 3", "Throw it away"] { tab.click(step) }
   expect saved_garden(tab) == expected
 
   for step in ["Cut it down", "Cancel", "A bare bed", "Cancel"] { tab.click(step) }

@@ -44,6 +44,7 @@ test "a full tin takes no more until a seed is thrown away, and a double click t
   for _ in 0..12 { tab.click("By itself") }
   expect tab.is_disabled("By itself") and tab.is_visible("Your seed tin: 12 of 12")
   tab.double_click("Throw away seed 1")
+  tab.double_click("Throw it away")
   expect tab.is_enabled("By itself") and tab.is_visible("Your seed tin: 11 of 12")
 }
 

@@ -5,8 +5,10 @@ import widgets/toasts
 import ../rules/bed { Place }
 import ../rules/garden { Garden, Plot }
 import ../rules/names
+import ../rules/reed { Seed }
 import ../rules/starter
 import ../state/tending
+import ./seeds
 
 pub view ClearButton(place: Place) {
   <button class="ghost small" on.click={ask_to_clear(place)}>
@@ -36,6 +38,23 @@ fn confirm_clearing(_place: Place, seen: Plot) -> Bool {
 
   detail = "It will be gone for good, and the plot will be bare."
   await dialog.confirm(question, detail: detail, accept: "Clear the plot", is_destructive: true)
+}
+
+pub action ask_to_discard(seed: Seed, seen_at: Size) {
+  skip if running
+
+  if not await confirm_discarding(seed) { return }
+  if not tending.discard_seed(seed, seen_at) { toasts.show("That seed is no longer in the tin.") }
+}
+
+fn confirm_discarding(seed: Seed) -> Bool {
+  detail = "{seeds.title_of(seed)}. {seeds.genes_text(seed.wall)}."
+  await dialog.confirm(
+    "Throw away this seed?",
+    detail: detail,
+    accept: "Throw it away",
+    is_destructive: true,
+  )
 }
 
 pub view StartOver() {

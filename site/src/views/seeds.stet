@@ -14,6 +14,10 @@ pub fn title_of(seed: Seed) -> Text {
   }
 }
 
+pub fn genes_text(wall: Wall) -> Text {
+  "Bore {wall.bore}, flare {wall.flare}, ribs {wall.ribs}, wall {wall.thickness}"
+}
+
 // A seed's picture, its name and the tone that it will have.
 pub view SeedLabel(seed: Seed) {
   <span class="seed">

@@ -4,6 +4,7 @@ import ../rules/bed { Place }
 import ../rules/garden { tin_size }
 import ../rules/reed { Seed }
 import ../state/tending
+import ./clearing
 import ./seeds { SeedLabel }
 
 // With `sow_in`, each seed is a button that sows it there.
@@ -22,7 +23,7 @@ pub view Tin(sow_in: Place? = none) {
 }
 
 view SavedSeed(seed: Seed, number: Int, sow_in: Place?) {
-  live genes = "Bore {seed.wall.bore}, flare {seed.wall.flare}, ribs {seed.wall.ribs}, wall {seed.wall.thickness}"
+  live genes = seeds.genes_text(seed.wall)
 
   <div class="saved">
     if sow_in is some(place) {
@@ -37,12 +38,11 @@ view SavedSeed(seed: Seed, number: Int, sow_in: Place?) {
     } else {
       <div tabindex="0" data-tip={@genes}><SeedLabel seed={seed}/></div>
     }
-    // The next seed slides under the pointer, so the second half of a double click is ignored.
     <button
       class="ghost icon"
       aria-label="Throw away seed {number}"
       data-tip="Throw away"
-      on.click={if event.click_count < 2 { tending.discard_seed(seed) }}
+      on.click={clearing.ask_to_discard(seed, number - 1)}
     >
       <Icon name={icons.x}/>
     </button>
