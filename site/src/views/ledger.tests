@@ -1,4 +1,4 @@
-import test_tabs { css }
+import test_tabs { BrowserTab, css }
 import ../helpers { open_garden, pair }
 import ../rules/helpers as rules_helpers
 
@@ -27,4 +27,23 @@ test "a reed's name leads to its plot" {
 test "a dry reed is listed at its shrunken length" {
   tab = open_garden(rules_helpers.flutes([(0, 987)], age: 42))
   expect tab.texts(css("tbody tr")) == ["Bittern F3 +27¢ N NE E SE S SW W NW 95.4 cm 7 Dry mellow"]
+}
+
+// The notes that are found by reading down a wind's column.
+fn column_of(tab: BrowserTab, from: Direction) -> List<Text> {
+  row_notes = tab.texts(css("tbody tr > :nth-child(2)"))
+  var marked = List<Text>()
+  for row, winds in tab.texts(css(".winds")) {
+    if " {winds} ".contains(" {from.letters} ") { marked.push(row_notes[row]) }
+  }
+
+  marked
+}
+
+test "the first garden's west column has all eight of its notes" {
+  tab = open_garden()
+  expect column_of(tab, :west).join(", ")
+    == "C♯3 −45¢, A♭3 −44¢, C♯4 −45¢, E♭4 −43¢, A♭4 −42¢, B♭4 +23¢, C♯5 −48¢, A♭5 −46¢"
+  expect tab.texts(css("tbody tr"))[10..]
+    == ["Teal, hole 1 A♭5 −46¢ NE E SE S SW W NW 20.2 cm 4 Resting clear, fluttering, breathy"]
 }
