@@ -1,6 +1,7 @@
 import test_tabs { BrowserTab, css }
 import ../helpers { open_garden, pair }
 import ../rules/helpers as rules_helpers
+import ../rules/reed { Reed, Seed }
 
 with test_tabs
 
@@ -46,4 +47,30 @@ test "the first garden's west column has all eight of its notes" {
     == "C♯3 −45¢, A♭3 −44¢, C♯4 −45¢, E♭4 −43¢, A♭4 −42¢, B♭4 +23¢, C♯5 −48¢, A♭5 −46¢"
   expect tab.texts(css("tbody tr"))[10..]
     == ["Teal, hole 1 A♭5 −46¢ NE E SE S SW W NW 20.2 cm 4 Resting clear, fluttering, breathy"]
+}
+
+// Every plot has a reed with three open holes, which makes the most notes that there can be.
+fn riddled_bed() -> Garden {
+  var reeds = List<(Place, Reed)>()
+  for place in 0..20 {
+    var plant = Reed(place, Seed.wild(:flute), length: 700 + place)
+    for height in [200, 350, 500] { plant.bore_hole(height + 5 * place) }
+    reeds.push((place, plant))
+  }
+
+  Garden(reeds)
+}
+
+test "each wind's column has just the notes that sound in it, in any bed" {
+  set_time_limit(120s)
+  luck = each(0..=8)
+  planted = if luck == 0 { riddled_bed() } else { rules_helpers.thicket(luck) }
+  tab = open_garden(planted)
+  for speed in [120, 0, 40 + luck, 60 + luck, 90 + luck] {
+    tab.type("Wind strength", "{speed}")
+    for from in Direction.all {
+      sounding = chord.tones(planted, Wind { from, speed }).map(tone => tone.pitch)
+      expect column_of(tab, from) == sounding.sorted().map(notes.name)
+    }
+  }
 }
