@@ -24,8 +24,6 @@ Sound needs an https address, or localhost.
 2. **Should each garden have an identity of its own?** Now a reed is known by its plot, name and
    seed. So if another tab starts over and grows its twin while "Cut it down" is asking, a yes cuts
    the twin. Telling them apart needs a new field in the saved garden.
-3. **Should "The eight chords" list beetle holes?** Now it has a row for each stem, so a wind's
-   column leaves out the holes' notes, which are heard and shown under the picture.
 
 ## The rules that it keeps
 
@@ -92,6 +90,8 @@ Sound needs an https address, or localhost.
 - **That each control asks for the right change, in the plot that's chosen,** and that days pass
   only when you ask, and never in a tab that can't be seen.
 - **All that the page shows:** the picture, the keyboard, the forecasts and the table.
+- **That a wind's column in "The eight chords" has just the notes that sound** in that steady wind,
+  with every reed heard. A page test compares each column with the chord, in beds of up to 80 notes.
 - **That the garden outlasts a crash.** test/crash.mjs kills Chromium a few seconds after a pinch.
 - Gusts, where and how often beetles bore, the news, saving, two tabs at once, and links.
 
@@ -129,6 +129,8 @@ down, and is done where it's written.
 - A reed is in seed from its 14th day, and stops growing at its 21st. From its 28th to its 42nd it
   dries and shrinks, even if it was pinched, and its note rises. Then it stands until it's cut.
 - A living stem can get three beetle holes. Wax silences one, and peels off again.
+- Each open hole has its own row in "The eight chords", numbered as its wax switch is. Its note and
+  winds are its own, its length is its height now, and the rest is its stem's. A waxed hole has none.
 - The tin holds twelve seeds, and wild seed never runs out.
 - The chord is worked out ten times a second in a gusting wind. A tone that has ended fades for
   under half a second, so as not to click. The only other sound is the unpitched rush of the air.

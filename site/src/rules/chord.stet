@@ -5,7 +5,7 @@ import ./pipe { Pitch }
 import ./reed { Reed }
 import ./wind { Wind }
 
-type HoleIndex = Int where 0 <= it < reed.max_holes
+pub type HoleIndex = Int where 0 <= it < reed.max_holes
 
 // `hole` is none for the stem's own note. `excess` is how far the wind is past the threshold.
 pub data Tone { place: Place, hole: HoleIndex?, pitch: Pitch, excess: Int }

@@ -1,19 +1,24 @@
-// A table of every reed, and of the winds that each one sings in.
+// A table of every reed and open hole, and of the winds that each one sings in.
 import fields
 import extra/data_table
 import ../rules/bed { Place }
-import ../rules/chord
+import ../rules/chord { HoleIndex, Tone }
 import ../rules/garden { Garden }
 import ../rules/names
 import ../rules/notes
 import ../rules/pipe { Pitch }
+import ../rules/reed { Reed }
 import ../rules/wind { Direction, Speed, Wind }
 import ../state/tending
 import ../state/weather
 import ./layout
 
+const most_rows = bed.plot_count * (1 + reed.max_holes)
+
+// `hole` is none in a stem's own row.
 data Entry {
   place: Place,
+  hole: HoleIndex?,
   name: Text,
   pitch: Pitch,
   length: Int,
@@ -25,23 +30,45 @@ data Entry {
 Entry is fields.Fields
 
 fn entries(garden: Garden) -> List<Entry> {
-  garden.reeds().map(((place, plant)) => Entry {
+  garden.reeds().flat_map(((place, plant)) => entries_of(plant, place))
+}
+
+fn entries_of(plant: Reed, place: Place) -> List<Entry> {
+  stem = Entry {
     place,
+    hole: none,
     name: names.of(plant.number),
     pitch: plant.pitch(),
     length: plant.length(),
     joints: plant.joints(),
     stage: plant.stage().label,
     tone: plant.seed.wall.tone_words(),
-  })
+  }
+
+  var found: List<Entry> = [stem]
+  for index, hole in plant.holes {
+    if hole.is_waxed { continue }
+    found.push(Entry {
+      ..stem,
+      hole: index,
+      name: "{stem.name}, hole {index + 1}",
+      pitch: plant.hole_pitch(index),
+      length: plant.height_now(hole.height),
+    })
+  }
+
+  found
 }
 
-// The places that sing in each of the eight winds.
-fn choirs(garden: Garden, speed: Speed) -> List<List<Place>> {
-  Direction.all.map(from => chord.singers(chord.tones(garden, Wind { from, speed })))
+// The tones that sound in each of the eight winds.
+fn choirs(garden: Garden, speed: Speed) -> List<List<Tone>> {
+  Direction.all.map(from => chord.tones(garden, Wind { from, speed }))
 }
 
 pub view Ledger() {
+  // A column has to be read whole, so every row is on the first page.
+  var query = data_table.Query { page_size: most_rows }
+
   live columns = [
     data_table.column("name", "Reed"),
     data_table.column("pitch", "Note"),
@@ -53,9 +80,11 @@ pub view Ledger() {
   ]
   live table = data_table.table(
     entries(tending.garden),
-    entry => "{entry.place}",
+    entry => "{entry.place}:{entry.hole else -1}",
     @columns,
+    @query,
     default_sort: "pitch",
+    on.query: @query = value,
   )
   live singing = choirs(tending.garden, weather.strength)
 
@@ -83,11 +112,13 @@ fn show(place: Place) {
   Window.focus("plot-{place}")
 }
 
-view Winds(entry: Entry, singing: List<List<Place>>) {
+view Winds(entry: Entry, singing: List<List<Tone>>) {
   <span class="winds" style.color="hsl({layout.hue_of(entry.pitch)} 80% 78%)">
     for from in Direction.all {
       <span class.blowing={from == weather.direction}>
-        if singing[Int(from)].has(entry.place) { <b>"{from.letters} "</b> }
+        if singing[Int(from)].any(tone => tone.place == entry.place and tone.hole == entry.hole) {
+          <b>"{from.letters} "</b>
+        }
       </span>
     }
   </span>

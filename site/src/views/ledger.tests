@@ -1,6 +1,7 @@
 import test_tabs { BrowserTab, css }
 import ../helpers { open_garden, pair }
 import ../rules/helpers as rules_helpers
+import ../rules/postcard
 import ../rules/reed { Reed, Seed }
 
 with test_tabs
@@ -72,5 +73,60 @@ test "each wind's column has just the notes that sound in it, in any bed" {
       sounding = chord.tones(planted, Wind { from, speed }).map(tone => tone.pitch)
       expect column_of(tab, from) == sounding.sorted().map(notes.name)
     }
+  }
+}
+
+fn rows_of(tab: BrowserTab, name: Str) -> List<Text> {
+  tab.texts(css("tbody tr")).filter(row => row.starts_with(name))
+}
+
+test "a hole's winds are its own, and it keeps its row when it's silent" {
+  tab = open_garden()
+  (speed, hole_winds) = each((47, "NE E SE S SW W NW "), (46, ""))
+  tab.type("Wind strength", "{speed}")
+  expect rows_of(tab, "Teal") == [
+    "Teal E♭4 −43¢ NE E SE S SW W NW 55.5 cm 4 Resting clear, fluttering, breathy",
+    "Teal, hole 1 A♭5 −46¢ {hole_winds}20.2 cm 4 Resting clear, fluttering, breathy",
+  ]
+}
+
+test "a hole has no row while it's waxed, and sinks with its stem as that dries" {
+  tab = open_garden()
+  for step in ["Teal, hole 1", "Wax over hole 1"] { tab.click(step) }
+  expect tab.texts(css("aside h2")) == ["Teal"] and tab.count(css("tbody tr")) == 10
+  for step in ["Wax over hole 1", "Next week", "Next week", "Next week"] { tab.click(step) }
+  [row] = rows_of(tab, "Teal, hole 1") else panic("the hole should have one row")
+  expect row.starts_with("Teal, hole 1 A♭5 +47¢ ")
+  expect row.ends_with(" 19.1 cm 4 Dry clear, fluttering, breathy")
+}
+
+test "holes are numbered as their wax switches are, at home and on a visit" {
+  var plant = Reed(0, Seed.wild(:flute), length: 987, age: 22)
+  for height in [487, 237, 687] { plant.bore_hole(height) }
+  plant.set_wax(0, true)
+  planted = Garden([(3, plant)])
+  is_visit = each(false, true)
+  tab = open_garden(if is_visit { pair() } else { planted })
+  if is_visit { tab.visit("/#visit={postcard.write(planted)}") }
+  expect rows_of(tab, "Bittern,") == [
+    "Bittern, hole 3 B3 −14¢ 68.7 cm 7 Resting mellow",
+    "Bittern, hole 2 F5 −31¢ 23.7 cm 7 Resting mellow",
+  ]
+
+  tab.click("Bittern, hole 2")
+  expect tab.texts(css("aside h2")) == ["Bittern"] and tab.is_focused("Row 1, plot 4: Bittern")
+}
+
+test "all eighty rows of the fullest table are shown, however it's sorted" {
+  tab = open_garden(riddled_bed())
+  for (header, first_two) in [
+    ("Reed", ["Alder", "Alder, hole 1"]),
+    ("Reed", ["Yarrow, hole 3", "Yarrow, hole 2"]),
+    ("Length", ["Bittern, hole 1", "Heron, hole 1"]),
+    ("Length", ["Osier", "Linnet"]),
+  ] {
+    tab.click(css("th button", text: header))
+    listed = tab.texts(css("tbody button"))
+    expect listed.size == 80 and listed[0] == first_two[0] and listed[1] == first_two[1]
   }
 }
