@@ -86,12 +86,3 @@ fn tones_of(plant: Reed, place: Place, speed: Int) -> List<Tone> {
 
   found
 }
-
-// The places of the reeds that sound.
-pub fn singers(sounding: [Tone]) -> List<Place> {
-  claim every place: Place {
-    result.has(place) == any tone in sounding { tone.place == place and tone.hole is none }
-  }
-
-  sounding.filter(tone => tone.hole is none).map(tone => tone.place)
-}

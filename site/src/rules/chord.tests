@@ -1,4 +1,4 @@
-import ./helpers { flutes, thicket }
+import ./helpers { flutes, singers, thicket }
 import ./reed { Seed }
 
 fn west(speed: wind.Speed) -> Wind { Wind { from: :west, speed } }

@@ -1,5 +1,6 @@
 import random
 import ./bed { Place, plot_count }
+import ./chord { Tone }
 import ./garden { Garden }
 import ./reed { Age, Length, Reed, Seed }
 import ./wall { Gene, Wall }
@@ -37,4 +38,9 @@ pub fn thicket(luck: Int) -> Garden {
   }
 
   Garden(reeds)
+}
+
+// The places of the reeds that sound.
+pub fn singers(sounding: [Tone]) -> List<Place> {
+  sounding.filter(tone => tone.hole is none).map(tone => tone.place)
 }

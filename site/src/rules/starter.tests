@@ -1,9 +1,10 @@
 import ./chord
+import ./helpers { singers }
 import ./notes
 import ./wind { Direction, Wind }
 
 test "each of the eight winds plays a different chord in the first garden" {
-  chords = Direction.all.map(from => chord.singers(chord.tones(garden(), Wind { from, speed: 55 })))
+  chords = Direction.all.map(from => singers(chord.tones(garden(), Wind { from, speed: 55 })))
   expect Set.of(chords).size == 8
 }
 
