@@ -16,15 +16,6 @@ home. The **?** button has a short guide and the keys.
 
 Sound needs an https address, or localhost.
 
-## Open questions for the owner
-
-1. **Should a garden that can't be read be offered as a file, or only replaced after a yes?** Now
-   there's a warning, and the next change replaces it. Its text stays in the browser's storage, but
-   the page has no way to bring it back.
-2. **Should each garden have an identity of its own?** Now a reed is known by its plot, name and
-   seed. So if another tab starts over and grows its twin while "Cut it down" is asking, a yes cuts
-   the twin. Telling them apart needs a new field in the saved garden.
-
 ## The rules that it keeps
 
 ### Proved, for every garden and every wind
@@ -71,7 +62,8 @@ Sound needs an https address, or localhost.
   in every plot.
 - They don't cover the browser's storage. If two tabs save within a few milliseconds, or storage is
   full, or the browser is killed in the instant after a change, that change can be lost, even a
-  pinch. A saved garden that can't be read is replaced after a warning, and not a yes.
+  pinch. A saved garden that can't be read is replaced after a warning, and not a yes. Its text
+  stays in the browser's storage, but the page has no way to bring it back.
 - Two windows that can both be seen can still save at once. If days drift in one, and a night falls
   within about 5 ms of a pinch in the other, it can undo the pinch. That's up to one change in 500,
   so let days drift only in the window that you're tending.
@@ -130,21 +122,25 @@ down, and is done where it's written.
   dries and shrinks, even if it was pinched, and its note rises. Then it stands until it's cut.
 - A living stem can get three beetle holes. Wax silences one, and peels off again.
 - Each open hole has its own row in "The eight chords", numbered as its wax switch is. Its note and
-  winds are its own, its length is its height now, and the rest is its stem's. A waxed hole has none.
+  winds are its own, its length is its height now, and the rest is its stem's. A waxed hole has
+  none.
 - The tin holds twelve seeds, and wild seed never runs out.
 - The chord is worked out ten times a second in a gusting wind. A tone that has ended fades for
   under half a second, so as not to click. The only other sound is the unpitched rush of the air.
 - If another tab has put something else in a plot while you're asked whether to clear it, the plot
-  is left alone. A reed with the same name and seed counts as the same reed.
+  is left alone. A reed with the same name and seed counts as the same reed. A garden has no
+  identity, so if another tab starts over and grows that reed's twin in its plot, a yes cuts the
+  twin.
 - Throwing a seed away asks first, and sowing one doesn't. A yes takes that seed even if another tab
   has moved it up the tin. If it has gone, nothing is taken, and the page says so. Seeds have no
-  identity, so one with the same origin and genes, in the same row or above, counts as the same seed.
+  identity, so one with the same origin and genes, in the same row or above, counts as the same
+  seed.
 - A forecast's interval is over the reed that will be the deepest on that day.
 - If the saved garden can't be read, days stop drifting, so that only a press replaces it.
 - A garden that an earlier version of the page saved carries on. That version doesn't see what's
   done to it afterward.
 - A link holds the reeds as they were when it was copied. It can't be tended, and never replaces the
-  visitor's own garden.
+  visitor's own garden. It has no checksum, so a mistyped one may show a different garden.
 
 ## The code
 
