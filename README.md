@@ -16,6 +16,27 @@ home. The **?** button has a short guide and the keys.
 
 Sound needs an https address, or localhost.
 
+## Aiming a reed
+
+An aim is the note that a growing reed will have once it's dry. **An aimed reed sounds flat until it
+dries,** since drying shrinks the stem and raises its note.
+
+- **Choosing.** Under **Tend**, choose an interval and what to tune it to: the tuning fork (440 Hz),
+  or another reed that has stopped growing or has an aim, which counts at its dry note or its aim.
+  The page offers that interval in each octave in which the reed can make it pure, highest first.
+  Pressing an offer replaces any earlier aim, and empties the soil. The aim is that fixed note,
+  whatever becomes of the reed that it was tuned to.
+- **Growing.** An aimed reed is watered for you, and can't be watered by hand. Every forecast counts
+  that water, and takes it that aimed reeds are pinched on time.
+- **Ready.** An aimed reed that has its length and is still growing is ready. The pinch is yours to
+  make, so no day passes while any reed is ready. **Next week** stops on that morning, and a line
+  beside the day buttons names the reed. Drifting waits with its switch on, and goes on a full three
+  seconds after no reed is ready.
+- **Ending.** An aim ends when you pinch the reed, even early, drop the aim or cut the reed down. It
+  also ends if the reed stops growing by itself at its aim, and then no day waits.
+
+Aims are saved with the garden. A link has none, and a visitor can set none.
+
 ## The rules that it keeps
 
 ### Proved, for every garden and every wind
@@ -99,6 +120,9 @@ down, and is done where it's written.
 | Pitch, in thousandths of a hertz | 343,000,000 / (2 × (length + width × 3 / 5)). For a hole, the length is its height |
 | Growth | A sprout is 160 long. Each sip adds length / 64, up to 1400 |
 | Water | The soil holds 24 sips. A growing reed drinks up to 8 a night, and gets one more from the dew |
+| An aimed reed's water | 9 sips a night with the dew, or just those that it still needs |
+| In reach of an aim | Today's length, and the length after each further sip, at 9 a night, while the reed can still grow |
+| An offer | In each octave, the length in reach whose dry note is nearest to the interval in cents, and the shorter on a tie. It has to be pure, which is within 14¢ once rounded |
 | Joints | The green stem's length / (100 + bore / 2), so drying doesn't change them |
 | Dryness, from 0 to 100 | (age − 28) × 100 / 14, from 28 days old to 42 |
 | Shrinking, in thousandths | (60 − thickness / 2) × dryness / 100. That's 6% in the end for the thinnest wall, and 1% for the thickest. A length or a hole's height is then its green one × (1000 − shrinking) / 1000 |
@@ -136,6 +160,11 @@ down, and is done where it's written.
   identity, so one with the same origin and genes, in the same row or above, counts as the same
   seed.
 - A forecast's interval is over the reed that will be the deepest on that day.
+- An offer's nearness is judged before its cents are rounded, so 12.8¢ sharp beats 13.2¢ flat.
+- An interval is counted upward, octaves aside, as everywhere on the page. So the fork's fifths are
+  all Es, even those below it, and a reed's own note is one of its octaves.
+- What to tune to and the interval stay chosen from one reed to the next, until a reload. Where that
+  reed can't be tuned to, the fork stands in.
 - If the saved garden can't be read, days stop drifting, so that only a press replaces it.
 - A garden that an earlier version of the page saved carries on. That version doesn't see what's
   done to it afterward.
