@@ -219,15 +219,15 @@ pub fn Garden.discard_seed(edit self, seed: Seed, seen_at: Size) -> Bool {
   true
 }
 
-// Overnight a seed sprouts with the wall that it had, and a reed lengthens just if it's growing. A
-// beetle may open one new hole in it, and the old ones keep their wax.
+// Overnight a seed sprouts with the wall that it had, and a reed lengthens just if it's growing and
+// isn't ready. A beetle may open one new hole in it, and the old ones keep their wax.
 spec fn is_next_morning(before: Plot, after: Plot) -> Bool {
   match before {
     :bare => after is :bare
     :sown(seed) => after is :standing(sprout) and sprout == Reed(sprout.number, seed)
     :standing(was) => after is :standing(now)
       and reed.is_a_night_older(was, now)
-      and (now.green_length > was.green_length) == was.is_growing()
+      and (now.green_length > was.green_length) == (was.is_growing() and not was.is_ready())
       and was.holes.size <= now.holes.size <= was.holes.size + 1
       and every index, hole in now.holes {
         if index < was.holes.size { hole == was.holes[index] } else { not hole.is_waxed }

@@ -1,4 +1,4 @@
-// A garden's reeds as a piece of text that fits in a link. The seed tin stays at home.
+// A garden's reeds as a piece of text that fits in a link. The seed tin and aims stay at home.
 import bytes { Bytes }
 import codec
 import ./bed { Place }

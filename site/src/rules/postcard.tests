@@ -7,9 +7,18 @@ test "the first garden reads back from a short text" {
   expect text.size < 1000
 }
 
-test "any reeds read back" (reeds: List<(Place, Reed)>) {
+test "any reeds read back, without their aims" (reeds: List<(Place, Reed)>) {
   garden = Garden(reeds)
-  expect read(write(garden))?.reeds() == garden.reeds()
+  var unaimed = garden.reeds()
+  for edit entry in unaimed { entry.1.drop_aim() }
+  expect read(write(garden))?.reeds() == unaimed
+}
+
+test "an aim leaves no trace in a link" {
+  var plant = Reed(0, Seed.wild(:flute), length: 305)
+  unaimed = write(Garden([(16, plant)]))
+  plant.set_aim(422)
+  expect plant.is_aimed() and write(Garden([(16, plant)])) == unaimed
 }
 
 test "a text that has been cut short isn't read" {

@@ -16,6 +16,9 @@ pub const dry_age = 42
 pub const max_water = 24
 pub const sips_a_night = 8
 
+// An aimed reed is given all that it can drink, and has the dew too.
+const aimed_sips_a_night = sips_a_night + 1
+
 pub const max_holes = 3
 pub const lowest_hole = 120
 
@@ -35,6 +38,9 @@ pub fn Seed.wild(kind: Wild) -> Seed { Seed { wall: kind.wall, origin: :wild(kin
 // The height is as it was on the green stem, before any drying.
 pub data Hole { height: Int, is_waxed: Bool = false }
 
+// A green length that a reed can grow to, the note that it would dry to, and how far off it is.
+pub data Aim { length: Length, note: Pitch, days: Int }
+
 pub table Stage | label: Str {
   growing       | "Growing"
   resting       | "Resting"
@@ -51,16 +57,31 @@ pub type Reed {
   pub readonly water: Water = 0,
   pub readonly is_pinched: Bool = false,
   pub readonly holes: List<Hole> = [],
+  pub readonly aimed_length: Length? = none,
 }
   claim @holes.size <= max_holes
   claim every hole in @holes { lowest_hole <= hole.height <= @green_length - tip_margin }
+  // Only a growing reed has an aim. It can get there in the time that's left, and its soil is
+  // empty.
+  claim if @aimed_length is some(aimed) {
+    not @is_pinched
+      and @age < grown_age
+      and @green_length < max_length
+      and @water == 0
+      and is_in_reach(@green_length, @age, aimed)
+  }
   claim every method { is_same_plant(old self, self) }
   claim every method except [bore_hole, set_wax] { @holes == old @holes }
   claim every method except [pinch] { @is_pinched == old @is_pinched }
   claim every method except [pass_night] { @age == old @age and @green_length == old @green_length }
+  claim every method except [set_aim, drop_aim, pinch, pass_night] {
+    @aimed_length == old @aimed_length
+  }
 
 pub Reed is Json
-pub Reed is Bytes
+
+// Bytes are for links, and a friend sees no aims.
+pub Reed is Bytes { skip aimed_length }
 
 // What has to hold between a reed and any later state of it. Above all, a pinch is permanent, and
 // fixes the number of joints.
@@ -170,23 +191,29 @@ pub fn Reed.hole_pitch(self, index: Size) -> Pitch {
   pipe.pitch_of(height, @seed.wall.bore_mm())
 }
 
-// Only a growing reed takes water, and the soil holds just so much.
+// Only a growing reed with no aim is watered by hand, and the soil holds just so much.
 pub fn Reed.pour(edit self, sips: Water) {
   claim is_watered(old self, self, sips)
 
-  if @is_growing() { @water = min(@water + sips, max_water) }
+  if @is_growing() and not @is_aimed() { @water = min(@water + sips, max_water) }
 }
 
 pub spec fn is_watered(before: Reed, after: Reed, sips: Water) -> Bool {
-  water = if before.is_growing() { min(before.water + sips, 24) } else { before.water }
+  takes_water = before.is_growing() and before.aimed_length is none
+  water = if takes_water { min(before.water + sips, 24) } else { before.water }
   after == Reed { ..before, water }
 }
 
-// A pinch stops a growing reed at the length that it has, and does nothing to any other.
+// A pinch stops a growing reed at the length that it has, and ends its aim. It does nothing to any
+// other.
 pub spec fn is_stopped(before: Reed, after: Reed) -> Bool {
   not after.is_growing()
     and after
-      == if before.is_growing() { Reed { ..before, is_pinched: true, water: 0 } } else { before }
+      == if before.is_growing() {
+        Reed { ..before, is_pinched: true, water: 0, aimed_length: none }
+      } else {
+        before
+      }
 }
 
 pub fn Reed.pinch(edit self) {
@@ -195,29 +222,106 @@ pub fn Reed.pinch(edit self) {
   if not @is_growing() { return }
   @is_pinched = true
   @water = 0
+  @aimed_length = none
+}
+
+pub fn Reed.is_aimed(self) -> Bool { @aimed_length is not none }
+
+// It has the length that it was aimed at, and only a pinch is wanting.
+pub fn Reed.is_ready(self) -> Bool { @aimed_length == @green_length }
+
+pub fn Reed.aim(self) -> Aim? { @aim_for(try @aimed_length) }
+
+// Gives none if the reed can't grow to just that length.
+pub fn Reed.aim_for(self, length: Length) -> Aim? {
+  if not @is_growing() or not is_in_reach(@green_length, @age, length) { return none }
+  days = sips_between(@green_length, length).ceil_div(aimed_sips_a_night)
+  Aim { length, note: @dry_pitch_at(length), days }
+}
+
+// The note that it will have once it's dry, if it stops growing at this length.
+pub fn Reed.dry_pitch_at(self, length: Length) -> Pitch {
+  Reed(@number, @seed, length: length, age: dry_age).pitch()
+}
+
+fn is_in_reach(length: Length, age: Age, aimed: Length) -> Bool {
+  sips = sips_between(length, aimed)
+  lengthened(length, sips) == aimed and sips <= aimed_sips_a_night * (grown_age - age)
+}
+
+// The fewest sips that make a stem at least as long as `aimed`.
+fn sips_between(length: Length, aimed: Length) -> Int {
+  var sips = 0, longer = length
+  while longer < aimed {
+    longer = lengthened(longer, 1)
+    sips += 1
+  }
+
+  sips
+}
+
+// Does nothing if that length is out of reach, as it may be once another tab has passed a day.
+pub fn Reed.set_aim(edit self, length: Length) {
+  claim is_aimed_at(old self, self, length)
+
+  if @aim_for(length) is none { return }
+  @water = 0
+  @aimed_length = length
+}
+
+pub spec fn is_aimed_at(before: Reed, after: Reed, length: Length) -> Bool {
+  if before.aim_for(length) is some(offered) {
+    after == Reed { ..before, water: 0, aimed_length: length } and after.aim() == offered
+  } else {
+    after == before
+  }
+}
+
+pub fn Reed.drop_aim(edit self) {
+  claim is_unaimed(old self, self)
+
+  @aimed_length = none
+}
+
+pub spec fn is_unaimed(before: Reed, after: Reed) -> Bool {
+  after == Reed { ..before, aimed_length: none } and if before.is_aimed() { after.water == 0 }
 }
 
 // A growing reed gets one sip from the dew even in dry soil, which is why it takes a pinch to hold
 // a note.
 pub fn Reed.pass_night(edit self) {
-  claim (@green_length > old @green_length) == old @is_growing()
+  claim (@green_length > old @green_length) == (old @is_growing() and not old @is_ready())
   claim is_a_night_older(old self, self)
 
-  if @is_growing() {
+  if @aimed_length is some(aimed) {
+    drunk = min(sips_between(@green_length, aimed), aimed_sips_a_night)
+    @green_length = lengthened(@green_length, drunk)
+  } else if @is_growing() {
     drunk = min(@water, sips_a_night)
     @green_length = lengthened(@green_length, drunk + 1)
     @water -= drunk
   }
 
   @age = min(@age + 1, dry_age)
-  if not @is_growing() { @water = 0 }
+  if not @is_growing() {
+    @water = 0
+    @aimed_length = none
+  }
 }
 
-// A growing reed drinks up to eight sips and the dew, and any other keeps its length.
+// A growing reed drinks up to eight sips and the dew, and any other keeps its length. An aimed one
+// takes nine, or just those that it needs, and keeps its aim until it stops growing.
 pub spec fn is_a_night_older(before: Reed, after: Reed) -> Bool {
   drunk = min(before.water, 8)
   sips = if before.is_growing() { drunk + 1 } else { 0 }
-  after.green_length == length_after(before.green_length, sips)
+  length = if before.aimed_length is some(aimed) {
+    min(length_after(before.green_length, 9), aimed)
+  } else {
+    length_after(before.green_length, sips)
+  }
+
+  after.green_length == length
+    and after.aimed_length == (if after.is_growing() { before.aimed_length } else { none })
     and after.water == (if after.is_growing() { before.water - drunk } else { 0 })
     and after.age == min(before.age + 1, 42)
     and after.is_pinched == before.is_pinched
@@ -281,7 +385,8 @@ pub spec fn is_rewaxed(before: Reed, after: Reed, index: Size, is_waxed: Bool) -
     }
 }
 
-// The reed as it will be, if it's left alone and no beetle comes.
+// The reed as it will be, if it's left alone and no beetle comes. One that's ready drinks no more,
+// so it has the note that it would if it were pinched on time.
 pub fn Reed.after_nights(self, nights: Int) -> Reed {
   claim is_same_plant(self, result)
 
