@@ -2,13 +2,15 @@
 // what's proved of those holds for any that's added later.
 import ./bed { Place }
 import ./garden { Garden, Plot, changes_only, is_pinch_of, keeps_other_plots, keeps_reeds }
-import ./reed { Seed, Water }
+import ./reed { Length, Seed, Water }
 import ./wall { Wall, Wild }
 
 pub type Chore =
   | sow_wild(Place, Wild)
   | sow_saved(Place, Seed)
   | pour(Place, Water)
+  | set_aim(Place, Length)
+  | drop_aim(Place)
   | pinch(Place)
   | set_wax(Place, hole: Size, is_waxed: Bool)
   | save_seed(mother: Place, father: Place, luck: Int)
@@ -17,14 +19,15 @@ pub type Chore =
   | pass_night(luck: Int)
 
 // No chore loses a reed or digs up a seed. A pinch takes effect, and only a night moves the date or
-// reaches more than one plot.
+// reaches more than one plot. No night passes while a reed is ready.
 spec fn is_done(chore: Chore, before: Garden, after: Garden) -> Bool {
   keeps_reeds(before, after) and match chore {
     :pinch(place) => is_pinch_of(place, before, after)
     :sow_wild(place, _) | :pour(place, _) | :set_wax(place, _, _) =>
       changes_only(place, before, after)
+    :set_aim(place, _) | :drop_aim(place) => changes_only(place, before, after)
     :sow_saved(place, _) => keeps_other_plots(place, before, after)
-    :pass_night(_) => after.day == before.day + 1
+    :pass_night(_) => if before.is_waiting() { after == before } else { after.day == before.day + 1 }
     else => after.plots == before.plots and after.day == before.day
   }
 }
@@ -62,6 +65,8 @@ pub fn Chore.carry_out(self, edit tended: Garden) -> Bool {
     :sow_wild(place, kind) => tended.sow_wild(place, kind)
     :sow_saved(place, seed) => tended.sow_saved(place, seed)
     :pour(place, sips) => tended.pour(place, sips)
+    :set_aim(place, length) => tended.set_aim(place, length)
+    :drop_aim(place) => tended.drop_aim(place)
     :pinch(place) => tended.pinch(place)
     :set_wax(place, hole, is_waxed) => tended.set_wax(place, hole, is_waxed)
     :save_seed(mother, father, luck) => return tended.save_seed(mother, father, luck)

@@ -2,7 +2,7 @@
 import json { Json }
 import random { Rng }
 import ./bed { Place, plot_count }
-import ./reed { Reed, Seed, Water }
+import ./reed { Length, Reed, Seed, Water }
 import ./wall { Wall, Wild }
 
 pub const tin_size = 12
@@ -80,13 +80,30 @@ pub fn Garden.deepest(self) -> Reed? {
   @reeds().map(((_, plant)) => copy plant).min_by(plant => plant.pitch())
 }
 
-// The reed that will be the deepest, as it will be then, if the garden is left alone. Luck only
-// decides about beetles, which don't change a stem's own note.
+// The reed that will be the deepest, as it will be then, if the garden is left alone but for
+// pinching aimed reeds on time. Luck only decides about beetles, which don't change a stem's own
+// note.
 pub fn Garden.deepest_after(self, nights: Int) -> Reed? {
   var later = copy self
-  for _ in 0..nights { later.pass_night(0) }
+  for _ in 0..nights {
+    for (place, _) in later.ready_reeds() { later.pinch(place) }
+    later.pass_night(0)
+  }
 
   later.deepest()
+}
+
+pub fn Garden.ready_reeds(self) -> List<(Place, Reed)> {
+  @reeds().filter(((_, plant)) => plant.is_ready())
+}
+
+// The pinch is the gardener's to make, so the days wait while any reed is ready.
+pub fn Garden.is_waiting(self) -> Bool {
+  claim result == any plot in @plots {
+    plot is :standing(plant) and plant.is_growing() and plant.aimed_length == plant.green_length
+  }
+
+  @plots.any(plot => plot is :standing(plant) and plant.is_ready())
 }
 
 pub fn Garden.sow_wild(edit self, place: Place, kind: Wild) {
@@ -121,6 +138,28 @@ pub fn Garden.pour(edit self, place: Place, sips: Water) {
   }
 
   if edit @plots[place] is :standing(plant) { plant.pour(sips) }
+}
+
+pub fn Garden.set_aim(edit self, place: Place, length: Length) {
+  claim changes_only(place, old self, self)
+  claim if old @plots[place] is :standing(was) {
+    @plots[place] is :standing(now) and reed.is_aimed_at(was, now, length)
+  } else {
+    @plots[place] == old @plots[place]
+  }
+
+  if edit @plots[place] is :standing(plant) { plant.set_aim(length) }
+}
+
+pub fn Garden.drop_aim(edit self, place: Place) {
+  claim changes_only(place, old self, self)
+  claim if old @plots[place] is :standing(was) {
+    @plots[place] is :standing(now) and reed.is_unaimed(was, now)
+  } else {
+    @plots[place] == old @plots[place]
+  }
+
+  if edit @plots[place] is :standing(plant) { plant.drop_aim() }
 }
 
 // The reed in this plot has stopped growing, and nothing else has changed.
@@ -219,15 +258,15 @@ pub fn Garden.discard_seed(edit self, seed: Seed, seen_at: Size) -> Bool {
   true
 }
 
-// Overnight a seed sprouts with the wall that it had, and a reed lengthens just if it's growing and
-// isn't ready. A beetle may open one new hole in it, and the old ones keep their wax.
+// Overnight a seed sprouts with the wall that it had, and a reed lengthens just if it's growing. A
+// beetle may open one new hole in it, and the old ones keep their wax.
 spec fn is_next_morning(before: Plot, after: Plot) -> Bool {
   match before {
     :bare => after is :bare
     :sown(seed) => after is :standing(sprout) and sprout == Reed(sprout.number, seed)
     :standing(was) => after is :standing(now)
       and reed.is_a_night_older(was, now)
-      and (now.green_length > was.green_length) == (was.is_growing() and not was.is_ready())
+      and (now.green_length > was.green_length) == was.is_growing()
       and was.holes.size <= now.holes.size <= was.holes.size + 1
       and every index, hole in now.holes {
         if index < was.holes.size { hole == was.holes[index] } else { not hole.is_waxed }
@@ -236,9 +275,15 @@ spec fn is_next_morning(before: Plot, after: Plot) -> Bool {
 }
 
 pub fn Garden.pass_night(edit self, luck: Int) {
-  claim @day == old @day + 1 and @tin == old @tin
-  claim every place in 0..plot_count { is_next_morning(old @plots[place], @plots[place]) }
+  claim if old @is_waiting() {
+    identical(self, old self)
+  } else {
+    @day == old @day + 1
+      and @tin == old @tin
+      and every place in 0..plot_count { is_next_morning(old @plots[place], @plots[place]) }
+  }
 
+  if @is_waiting() { return }
   var rng = random.new(luck)
   for place in 0..plot_count {
     match edit @plots[place] {

@@ -92,11 +92,60 @@ test "beetles come as often, and bore as high, as the figures say" {
   expect (first_holes(100).size - 200).abs() <= 42
 }
 
+test "no night passes until every ready reed is pinched, cut down or let go" {
+  var garden = flutes([(0, 305), (1, 305), (2, 305), (3, 305)])
+  for place in 0..3 { garden.set_aim(place, 346) }
+  garden.sow_wild(4, :horn)
+  for luck in 0..3 { garden.pass_night(luck) }
+  expect garden.ready_reeds().map(((place, _)) => place) == [0, 1, 2]
+  for place in 0..3 {
+    garden.pass_night(0)
+    expect garden.day == 1 and garden.reed_at(3)?.length() == 309
+    match place {
+      0 => garden.pinch(place)
+      1 => garden.clear(place)
+      else => garden.drop_aim(place)
+    }
+  }
+
+  garden.pass_night(0)
+  expect garden.day == 2
+    and garden.reeds().map(((_, plant)) => plant.length()) == [346, 351, 313, 162]
+}
+
+test "a forecast counts an aimed reed's water, and takes it that it's pinched on time" {
+  var garden = flutes([(0, 305), (1, 336)])
+  garden.set_aim(0, 346)
+
+  // The dew takes the other reed to 341, 346 and 351.
+  deepest =
+    [0, 1, 3].map(nights => garden.deepest_after(nights).map(it => (it.number, it.length())))
+  expect deepest == [some((1, 336)), some((0, 346)), some((1, 351))]
+}
+
+test "beetles bore an aimed reed as they do one that's watered by hand" {
+  var aimed = flutes([(0, 305)]), by_hand = copy aimed, bored = 0
+  aimed.set_aim(0, 346)
+  by_hand.pour(0, 8)
+  for luck in 0..300 {
+    var first = copy aimed, second = copy by_hand
+    first.pass_night(luck)
+    second.pass_night(luck)
+    first.drop_aim(0)
+    expect first == second
+    bored += first.reeds().sum(((_, plant)) => plant.holes.size)
+  }
+
+  expect bored > 0
+}
+
 type Corner = Int where 0 <= it <= 1
 
 type Chore =
   | sow(Corner, Wild)
   | pour(Corner, Water)
+  | aim(Corner, sips: u8)
+  | drop_aim(Corner)
   | pinch(Corner)
   | cross(Corner, Corner)
   | clear(Corner)
@@ -108,6 +157,12 @@ test "whatever is done to a garden, it can be saved and read back" (chores: List
     match chore {
       :sow(place, kind) => garden.sow_wild(place, kind)
       :pour(place, sips) => garden.pour(place, sips)
+      :aim(place, sips) => if garden.reed_at(place) is some(plant) {
+        var length = plant.green_length
+        for _ in 0..sips { length = min(length + length / 64, 1400) }
+        garden.set_aim(place, length)
+      }
+      :drop_aim(place) => garden.drop_aim(place)
       :pinch(place) => garden.pinch(place)
       :cross(mother, father) => _ = garden.save_seed(mother, father, luck)
       :clear(place) => garden.clear(place)
