@@ -160,7 +160,8 @@ down, and is done where it's written.
   identity, so one with the same origin and genes, in the same row or above, counts as the same
   seed.
 - A forecast's interval is over the reed that will be the deepest on that day.
-- An offer's nearness is judged before its cents are rounded, so 12.8¢ sharp beats 13.2¢ flat.
+- An offer's nearness is judged in whole cents, as purity is. So 13.2¢ sharp ties with 12.8¢ flat,
+  and the shorter length is offered. No two lengths could ever tie otherwise.
 - An interval is counted upward, octaves aside, as everywhere on the page. So the fork's fifths are
   all Es, even those below it, and a reed's own note is one of its octaves.
 - What to tune to and the interval stay chosen from one reed to the next, until a reload. Where that

@@ -23,34 +23,38 @@ pub fn name(pitch: Pitch) -> Text {
 pub fn hertz_text(pitch: Pitch) -> Text { "{pipe.hertz(pitch).to_fixed(1)} Hz" }
 
 // Two notes in one of these ratios blend without beating. Apart from the octave, a piano has none.
-table Interval  | label: Str          | over: Int | under: Int {
-  octave        | "octave"            | 1         | 1
-  second        | "second"            | 9         | 8
-  minor_third   | "minor third"       | 6         | 5
-  major_third   | "major third"       | 5         | 4
-  fourth        | "fourth"            | 4         | 3
-  eleventh      | "harmonic eleventh" | 11        | 8
-  fifth         | "fifth"             | 3         | 2
-  minor_sixth   | "minor sixth"       | 8         | 5
-  major_sixth   | "major sixth"       | 5         | 3
-  seventh       | "harmonic seventh"  | 7         | 4
-  major_seventh | "major seventh"     | 15        | 8
+pub table Interval | label: Str          | over: Int | under: Int {
+  octave           | "octave"            | 1         | 1
+  second           | "second"            | 9         | 8
+  minor_third      | "minor third"       | 6         | 5
+  major_third      | "major third"       | 5         | 4
+  fourth           | "fourth"            | 4         | 3
+  eleventh         | "harmonic eleventh" | 11        | 8
+  fifth            | "fifth"             | 3         | 2
+  minor_sixth      | "minor sixth"       | 8         | 5
+  major_sixth      | "major sixth"       | 5         | 3
+  seventh          | "harmonic seventh"  | 7         | 4
+  major_seventh    | "major seventh"     | 15        | 8
 }
 
 // One sip of water moves a note by 27 cents, so careful watering can always come this close.
 const pure_enough = 14
 
 // How far `pitch` is above this interval over `root`, in cents, leaving out whole octaves.
-fn Interval.miss(self, pitch: Pitch, root: Pitch) -> Int {
+pub fn Interval.miss(self, pitch: Pitch, root: Pitch) -> Int {
   octaves = (F64(pitch) / F64(root) * F64(@under) / F64(@over)).log2()
   ((octaves - octaves.round()) * 1200.0).round().to_int_clamped(-600, 600)
+}
+
+pub fn Interval.is_pure(self, pitch: Pitch, root: Pitch) -> Bool {
+  @miss(pitch, root).abs() <= pure_enough
 }
 
 // The pure interval over `root` that `pitch` is nearest to, as in "pure fifth, 3:2".
 pub fn harmony(pitch: Pitch, root: Pitch) -> Text {
   nearest = Interval.all.min_by(interval => interval.miss(pitch, root).abs()) else never
   miss = nearest.miss(pitch, root)
-  if miss.abs() > pure_enough {
+  if not nearest.is_pure(pitch, root) {
     return "{miss.abs()}¢ {if miss > 0 { "above" } else { "below" }} the {nearest.label}"
   }
 

@@ -239,6 +239,20 @@ pub fn Reed.aim_for(self, length: Length) -> Aim? {
   Aim { length, note: @dry_pitch_at(length), days }
 }
 
+// Today's length comes first, and then the length after each further sip.
+pub fn Reed.aims_in_reach(self) -> List<Aim> {
+  claim every aim in result { @aim_for(aim.length) == aim }
+
+  var found = List<Aim>(), length = @green_length
+  while @aim_for(length) is some(aim) {
+    found.push(aim)
+    if length == max_length { break }
+    length = lengthened(length, 1)
+  }
+
+  found
+}
+
 // The note that it will have once it's dry, if it stops growing at this length.
 pub fn Reed.dry_pitch_at(self, length: Length) -> Pitch {
   Reed(@number, @seed, length: length, age: dry_age).pitch()
