@@ -25,3 +25,16 @@ pub fn sung_notes(tab: BrowserTab) -> List<Text> { tab.texts(css(".song text")) 
 // Two marsh flutes side by side. Bittern, on the west, sounds F3 −31¢ and has a threshold of
 // 4.2 m/s. Heron sounds F4 −31¢ and has one of 3.4 m/s.
 pub fn pair(age: Age = 0) -> Garden { rules_helpers.flutes([(15, 987), (16, 487)], age: age) }
+
+// Chooses what to tune the chosen reed to and the interval, and gives the offers.
+pub fn offers_for(tab: BrowserTab, root: Str, interval: Str) -> List<Text> {
+  tab.type("Tune it to", root)
+  tab.type("Interval", interval)
+  tab.texts(css(".offers button"))
+}
+
+// In the first garden, this aims Sorrel at 42.2 cm, which is three days off.
+pub fn aim_sorrel(tab: BrowserTab) {
+  _ = offers_for(tab, "Bittern", "fifth")
+  tab.click("A♭4 −33¢ in 3 days")
+}

@@ -7,7 +7,7 @@ import ../rules/chore { Chore }
 import ../rules/garden { Garden, Plot }
 import ../rules/news
 import ../rules/postcard
-import ../rules/reed { Seed, Water }
+import ../rules/reed { Length, Seed, Water }
 import ../rules/starter
 import ../rules/wall { Wall, Wild }
 
@@ -67,6 +67,10 @@ pub fn accept_gift(gift: Wall) -> Bool { tend(:accept_gift(gift)) }
 pub fn discard_seed(seed: Seed, seen_at: Size) -> Bool { tend(:discard_seed(seed, seen_at)) }
 
 pub fn pour(place: Place, sips: Water) { tend(:pour(place, sips)) }
+
+pub fn set_aim(place: Place, length: Length) { tend(:set_aim(place, length)) }
+
+pub fn drop_aim(place: Place) { tend(:drop_aim(place)) }
 
 pub fn pinch(place: Place) {
   claim tend(Chore.pinch(place)) called

@@ -1,10 +1,11 @@
-// Watering, pinching and waxing, with a forecast of where a reed's note is going.
+// Watering, pinching, aiming and waxing, with a forecast of where a reed's note is going.
 import icons { Icon }
 import ../rules/bed { Place }
 import ../rules/notes
 import ../rules/reed { Reed, Water }
 import ../rules/wind
 import ../state/tending
+import ./aiming { AimChooser, CurrentAim }
 
 table Pouring | label: Str | sips: Water {
   sip         | "Sip"      | 1
@@ -19,9 +20,10 @@ pub view Care(place: Place, plant: Reed) {
       <button on.click={tending.pinch(place)}><Icon name={icons.hand}/>"Pinch the tip"</button>
       <p class="hint">"This stops its growth for good. Until then, even the dew lengthens it."</p>
       <p id="once-dry" class="hint">
-        "Pinched today, it would dry to {notes.name(dried_if_pinched(plant).pitch())}."
+        "Pinched today, it would dry to {notes.name(plant.dry_pitch_at(plant.green_length))}."
       </p>
     </section>
+    <AimChooser place={place} plant={plant}/>
   } else {
     <section>
       <p id="finished">
@@ -36,16 +38,13 @@ pub view Care(place: Place, plant: Reed) {
   if not plant.holes.is_empty() { <Holes place={place} plant={plant}/> }
 }
 
-fn dried_if_pinched(take plant: Reed) -> Reed {
-  plant.pinch()
-  plant.after_nights(reed.dry_age)
-}
-
 view Watering(place: Place, plant: Reed) {
   // The soil may hold more than the reed has nights left to drink.
-  live wet_nights = min(plant.water.ceil_div(reed.sips_a_night), reed.grown_age - plant.age)
+  live wet_nights =
+    plant.aim()?.days else min(plant.water.ceil_div(reed.sips_a_night), reed.grown_age - plant.age)
 
   <section>
+    if plant.aim() is some(aim) { <CurrentAim place={place} aim={aim}/> }
     <h3 id="soil">"Water in the soil: {plant.water.with_noun("sip", "sips")}"</h3>
     <div class="drops" aria-hidden="true">
       for sip in 0..reed.max_water { <i class.full={sip < plant.water}></i> }
@@ -53,7 +52,7 @@ view Watering(place: Place, plant: Reed) {
     <div class="pourings" role="group" aria-label="Water it">
       for pouring in Pouring.all {
         <button
-          disabled={plant.water == reed.max_water}
+          disabled={plant.is_aimed() or plant.water == reed.max_water}
           on.click={tending.pour(place, pouring.sips)}
         >
           <Icon name={if pouring == :sip { icons.droplet } else { icons.droplets }}/>

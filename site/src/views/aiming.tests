@@ -1,0 +1,92 @@
+import test_tabs { BrowserTab, css }
+import ../helpers { aim_sorrel, offers_for, open_garden, saved_garden }
+import ../rules/helpers as rules_helpers
+import ../rules/starter
+
+with test_tabs
+
+fn roots(tab: BrowserTab) -> List<Text> { tab.texts(css(".choices label:first-child option")) }
+
+test "each octave in reach is offered, highest first, and one that's due today is ready at once" {
+  tab = open_garden()
+  expect offers_for(tab, "Bittern", "fifth") == ["A♭4 −33¢ in 3 days", "A♭3 −46¢ in 8 days"]
+  expect offers_for(tab, "The tuning fork", "octave") == ["A4 −10¢ in 2 days", "A3 +8¢ in 8 days"]
+  expect offers_for(tab, "Curlew", "octave")
+    == ["C♯5 +13¢ today", "C♯4 +8¢ in 6 days", "C♯3 +13¢ in 11 days"]
+  expect tab.count(css(".choices label:last-child option")) == 11
+
+  tab.click("C♯5 +13¢ today")
+  expect tab.texts(css("#aim, #days-left")) == ["Aimed at C♯5 +13¢", "0 days left. Pinch it now."]
+  expect tab.texts(css("aside dd"))[0] == "30.5 cm, 2 joints"
+}
+
+test "an aim empties the soil, and takes over the watering until it's dropped" {
+  tab = open_garden()
+  tab.click("Soak")
+  aim_sorrel(tab)
+  tab.press("w")
+  expect tab.texts(css("#aim, #days-left, #soil"))
+    == ["Aimed at A♭4 −33¢", "3 days left. It's watered for you.", "Water in the soil: 0 sips"]
+  expect ["Sip", "Cup", "Soak"].all(button => tab.is_disabled(button))
+  expect tab.texts(css(".forecast span, .forecast b"))
+    == ["Its note tomorrow:", "B♭4 +42¢", "Its note in 3 days:", "G4 +10¢"]
+
+  tab.click("Drop the aim")
+  expect saved_garden(tab) == starter.garden() and tab.count(css("#aim")) == 0
+  tab.click("Sip")
+  expect tab.texts(css("#soil")) == ["Water in the soil: 1 sip"]
+}
+
+test "an offer replaces the earlier aim, which is kept over a reload and counts down" {
+  tab = open_garden()
+  aim_sorrel(tab)
+  tab.click("A♭3 −46¢ in 8 days")
+  expect tab.texts(css(".offers [aria-pressed=true]")) == ["A♭3 −46¢ in 8 days"]
+  tab.click("Next week")
+  tab.reload()
+  expect tab.texts(css("#aim, #days-left"))
+    == ["Aimed at A♭3 −46¢", "1 day left. It's watered for you."]
+}
+
+test "a reed that stops growing by itself at its aim holds up no day" {
+  tab = open_garden()
+  for _ in 0..2 { tab.click("Next week") }
+  expect tab.texts(css("#stage, aside dd"))[..2] == ["Growing, 20 days old", "37.1 cm, 2 joints"]
+  expect offers_for(tab, "Bittern", "octave").is_empty()
+  expect tab.is_visible("No such note is in its reach.")
+  expect offers_for(tab, "Bittern", "fifth") == ["A♭4 −33¢ in 1 day"]
+  expect not tab.is_visible("No such note is in its reach.")
+
+  for step in ["A♭4 −33¢ in 1 day", "Next week"] { tab.click(step) }
+  expect tab.texts(css("#date, #aim, #finished"))
+    == ["Week 4, day 1", "It finished growing at 3 joints, and will never have more."]
+  expect tab.texts(css("aside dd"))[0] == "42.2 cm, 3 joints"
+}
+
+test "the root stays chosen for the next reed, and the fork stands in where it can't be had" {
+  var garden = rules_helpers.flutes([(15, 305), (16, 305), (17, 305)])
+  garden.set_aim(15, 422)
+  tab = open_garden(garden)
+  expect roots(tab) == ["The tuning fork", "Bittern"]
+  over_bittern = offers_for(tab, "Bittern", "octave")
+  expect over_bittern[0] == "A♭4 −33¢ in 3 days"
+
+  tab.click("Row 4, plot 1: Bittern")
+  expect roots(tab) == ["The tuning fork"]
+    and tab.texts(css(".offers button"))[0] == "A4 −10¢ in 2 days"
+  tab.click("Row 4, plot 3: Curlew")
+  expect tab.value("Tune it to") == "0" and tab.texts(css(".offers button")) == over_bittern
+
+  for step in ["Row 4, plot 1: Bittern", "Drop the aim", "Row 4, plot 3: Curlew"] {
+    tab.click(step)
+  }
+
+  expect tab.value("Tune it to") == ""
+    and tab.texts(css(".offers button"))[0] == "A4 −10¢ in 2 days"
+}
+
+test "typing a reed's name in the list isn't taken for a shortcut" {
+  tab = open_garden()
+  for key in ["w", "n"] { tab.press_in("Tune it to", key) }
+  expect tab.texts(css("#date, #soil")) == ["Week 1, day 1", "Water in the soil: 0 sips"]
+}
