@@ -102,6 +102,7 @@ main > .alert { margin: 0 0 12px; }
 
 @media (max-width: 700px) {
   .page { padding: 0 8px 76px; }
+  .page:has(.ready-reeds button) { padding-bottom: 216px; }
   .masthead { gap: 4px; min-height: 52px; padding: 4px 0 4px 6px; }
   .garden { grid-template: "stage" "console" "side" / minmax(0, 1fr); gap: 8px; }
   .stage { height: calc(60vw + 64px); }

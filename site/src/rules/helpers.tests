@@ -40,6 +40,18 @@ pub fn thicket(luck: Int) -> Garden {
   Garden(reeds)
 }
 
+// A flute that's ready to pinch in each of the first `count` plots, with names such as "Comfrey 2".
+pub fn ready_flutes(count: Int) -> Garden {
+  var reeds = List<(Place, Reed)>()
+  for place in 0..count {
+    var plant = Reed(40 + place, Seed.wild(:flute), length: 400)
+    plant.set_aim(400)
+    reeds.push((place, plant))
+  }
+
+  Garden(reeds)
+}
+
 // The places of the reeds that sound.
 pub fn singers(sounding: [Tone]) -> List<Place> {
   sounding.filter(tone => tone.hole is none).map(tone => tone.place)

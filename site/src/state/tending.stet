@@ -37,6 +37,7 @@ pub live is_link_damaged = @link_text is not none and not @is_visiting
 
 // The garden that's shown and heard. Every change below is made to the saved one.
 pub live garden = @visited else @saved.value
+pub live is_waiting = @garden.is_waiting()
 pub var selected: Place = first_place
 pub var latest_news = List<Text>()
 pub var is_drifting = false
@@ -92,7 +93,9 @@ pub fn start_over(fresh: Garden) {
   @is_drifting = false
 }
 
+// The garden itself refuses a night once a reed is ready. If none can pass, the last news stays up.
 pub fn pass_nights(count: Int) {
+  if @is_waiting { return }
   before = copy @garden
   for _ in 0..count { tend(:pass_night(new_luck())) }
 
@@ -104,9 +107,10 @@ fn new_luck() -> Int { Random.below(1_000_000_000) }
 
 pub fn set_drifting(is_on: Bool) { @is_drifting = is_on }
 
-// A hidden tab passes no days, since its night could be saved over a pinch in another tab.
+// A hidden tab passes no days, since its night could be saved over a pinch in another tab. The
+// task also stops for a ready reed, so that the next day is a full three seconds after the wait.
 task drift {
-  run while @is_drifting and tab.visible and not @is_visiting
+  run while @is_drifting and tab.visible and not @is_visiting and not @is_waiting
 
   loop {
     await sleep(drifting_day)

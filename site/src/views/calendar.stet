@@ -1,6 +1,7 @@
 // The garden's date, and the controls that move it on. No day passes unless it's asked to.
 import icons { Icon }
 import math { tau }
+import ../rules/names
 import ../state/tending
 
 const days_a_moon = 28
@@ -9,9 +10,18 @@ pub view Calendar() {
   live day = tending.garden.day
 
   <div class="calendar" role="group" aria-label="Time">
+    <div class="ready-reeds" aria-live="polite">
+      for (place, plant) in tending.garden.ready_reeds() key place {
+        <button class="link" on.click={tending.select(place)}>
+          "{names.of(plant.number)} is ready to pinch."
+        </button>
+      }
+    </div>
     <p id="date">"Week {@day / 7 + 1}, day {@day % 7 + 1}"</p>
-    <button on.click={tending.pass_nights(1)}><Icon name={icons.sunrise}/>"Next day"</button>
-    <button on.click={tending.pass_nights(7)}>"Next week"</button>
+    <button disabled={tending.is_waiting} on.click={tending.pass_nights(1)}>
+      <Icon name={icons.sunrise}/>"Next day"
+    </button>
+    <button disabled={tending.is_waiting} on.click={tending.pass_nights(7)}>"Next week"</button>
     <label>
       <input
         type="checkbox"
