@@ -1,4 +1,5 @@
 // The picture of the garden, in which each plot is a button.
+import icons { Icon }
 import ../rules/bed { Place, plot_count }
 import ../rules/chord { Tone }
 import ../rules/garden { Plot }
@@ -52,6 +53,12 @@ fn contents(plot: Plot) -> Text {
   }
 }
 
+// What a reed's mark says, for someone who can't see it.
+fn aim_words(plot: Plot) -> Str? {
+  :standing(plant) = plot else return none
+  if plant.is_ready() { "Ready to pinch" } else if plant.is_aimed() { "Aimed" } else { none }
+}
+
 // The arrow keys move the selection, so only the selected plot is a stop for the Tab key.
 fn step_selection(event: KeyEvent) {
   (east, south) = match event.key {
@@ -79,6 +86,7 @@ view Mound(place: Place, plot: Plot) {
     role="button"
     tabindex={if @is_selected { 0 } else { -1 }}
     aria-label="{bed.label(place)}: {contents(plot)}"
+    aria-description={aim_words(plot)}
     aria-pressed={@is_selected}
     on.click={tending.select(place)}
     on.keydown={step_selection(event)}
@@ -107,9 +115,20 @@ view Singer(place: Place, plant: Reed) {
     on.click={tending.select(place)}
   >
     <Stalk plant={plant} pose={@pose}/>
+    if plant.is_aimed() { <AimMark is_ready={plant.is_ready()}/> }
     for tone in @tones key tone.hole else -1 {
       <Song tone={tone} at={@pose.at(F64(source_height(plant, tone)) / F64(plant.green_length))}/>
     }
+  </g>
+}
+
+// A target stands by an aimed reed, and gives way to the hand of "Pinch the tip" once it's ready.
+view AimMark(is_ready: Bool) {
+  <g class="aim-mark" class.ready={is_ready}>
+    <circle r="15"/>
+    <g transform="translate(-12 -12)">
+      <Icon name={if is_ready { icons.hand } else { icons.target }}/>
+    </g>
   </g>
 }
 

@@ -38,3 +38,18 @@ test "a stem's light is at its tip, and a hole's is at the hole" {
   expect tab.attribute(css(".song:not(.from-hole)"), "transform")?.ends_with(" -115.0)") == true
   expect tab.attribute(css(".song.from-hole"), "transform")?.ends_with(" -46.0)") == true
 }
+
+test "an aimed reed is marked, a ready one differently, and a pinched one no longer" {
+  tab = open_garden()
+  for (step, counts, words) in [
+    ("Sip", [0, 0, 0], none),
+    ("A4 −10¢ in 2 days", [1, 1, 0], some("Aimed")),
+    ("Next week", [1, 1, 1], some("Ready to pinch")),
+    ("Pinch the tip", [0, 0, 0], none),
+  ] {
+    tab.click(step)
+    marks = [".aim-mark", "#reed-16 .aim-mark", "#reed-16 .aim-mark.ready"]
+    expect marks.map(mark => tab.count(css(mark))) == counts
+    expect tab.attribute(css("#plot-16"), "aria-description") == words
+  }
+}

@@ -1,5 +1,5 @@
 import test_tabs { BrowserTab, css, open_tab, role, wait }
-import ../helpers { open_garden, pair, saved_garden, sung_notes }
+import ../helpers { aim_sorrel, open_garden, pair, saved_garden, sung_notes }
 import ../rules/postcard
 
 with test_tabs
@@ -72,4 +72,25 @@ test "a visitor whose own garden can't be read is told so, before a seed replace
   tab.visit("/#visit={postcard.write(pair(age: 14))}")
   expect tab.is_visible("Take a seed home")
   expect tab.has_text(css("body"), "Your saved garden couldn't be read")
+}
+
+test "a friend sees no aim, and can set none" {
+  gardener = open_garden()
+  aim_sorrel(gardener)
+  gardener.click("Next week")
+  friend = follow_link(gardener)
+  expect friend.texts(css("aside h2, aside dd"))[..2] == ["Sorrel", "42.2 cm, 3 joints"]
+  for part in [".aim-mark", ".ready-reeds button", "#aim", ".choices", ".offers"] {
+    expect gardener.count(css(part)) == 1 and friend.count(css(part)) == 0
+  }
+}
+
+test "a link that was copied before there were aims still opens" {
+  tab = open_tab(
+    "/#visit=gd5AYWIHhwAz3WV2a0Kq1tPp7CbtYAUAAACCMEMzisHlaMA6AoRUD5OUGsi00RgoGBkYKAwZkAE"
+  )
+  expect tab.texts(css(".mound text")) == ["Bittern"]
+  tab.click(css(".mound", text: "Bittern"))
+  expect tab.texts(css("#note")) == ["A♭4 +17¢"] and tab.has_text(css("#stage"), "Growing")
+  expect tab.texts(css("aside dd"))[0].starts_with("40.0 cm")
 }
