@@ -12,7 +12,7 @@
 .plus { stroke: #7d6d55; stroke-width: 1.5; stroke-linecap: round; }
 .marker { fill: #e9d9b0; stroke: #e9d9b0; stroke-width: 2.5; stroke-linecap: round; stroke-linejoin: round; }
 
-.aim-mark { translate: -24px -12px; scale: 0.75; color: #a8dcff; }
+.aim-mark { translate: 22px -12px; scale: 0.75; color: #a8dcff; pointer-events: none; }
 .aim-mark > circle { fill: #12283d; }
 .aim-mark.ready { scale: 0.9; color: #1d1708; }
 .aim-mark.ready > circle { fill: var(--gold); }
@@ -44,7 +44,7 @@
 /* The picture is much smaller on a phone, so its words are drawn larger. */
 @media (max-width: 700px) {
   .mound text { font-size: 22px; translate: 0 7px; }
-  .aim-mark, .aim-mark.ready { translate: -28px -18px; scale: 1.25; }
+  .aim-mark, .aim-mark.ready { translate: 26px -16px; scale: 1.15; }
   .song text { font-size: 25px; }
   .from-hole text { font-size: 20px; }
 }

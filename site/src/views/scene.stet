@@ -40,6 +40,10 @@ pub view Scene() {
       for (place, plant) in tending.garden.reeds() key place {
         <Singer place={place} plant={plant}/>
       }
+      // The marks come after all the reeds, so that none is hidden by a stem in front.
+      for (place, plant) in tending.garden.reeds() key place {
+        if plant.is_aimed() { <AimMark place={place} is_ready={plant.is_ready()}/> }
+      }
       <Air/>
     </svg>
   </div>
@@ -115,7 +119,6 @@ view Singer(place: Place, plant: Reed) {
     on.click={tending.select(place)}
   >
     <Stalk plant={plant} pose={@pose}/>
-    if plant.is_aimed() { <AimMark is_ready={plant.is_ready()}/> }
     for tone in @tones key tone.hole else -1 {
       <Song tone={tone} at={@pose.at(F64(source_height(plant, tone)) / F64(plant.green_length))}/>
     }
@@ -123,11 +126,13 @@ view Singer(place: Place, plant: Reed) {
 }
 
 // A target stands by an aimed reed, and gives way to the hand of "Pinch the tip" once it's ready.
-view AimMark(is_ready: Bool) {
-  <g class="aim-mark" class.ready={is_ready}>
-    <circle r="15"/>
-    <g transform="translate(-12 -12)">
-      <Icon name={if is_ready { icons.hand } else { icons.target }}/>
+view AimMark(place: Place, is_ready: Bool) {
+  <g id="mark-{place}" transform="translate({layout.plot_center(place).text()})" aria-hidden="true">
+    <g class="aim-mark" class.ready={is_ready}>
+      <circle r="15"/>
+      <g transform="translate(-12 -12)">
+        <Icon name={if is_ready { icons.hand } else { icons.target }}/>
+      </g>
     </g>
   </g>
 }

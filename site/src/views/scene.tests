@@ -48,7 +48,7 @@ test "an aimed reed is marked, a ready one differently, and a pinched one no lon
     ("Pinch the tip", [0, 0, 0], none),
   ] {
     tab.click(step)
-    marks = [".aim-mark", "#reed-16 .aim-mark", "#reed-16 .aim-mark.ready"]
+    marks = [".aim-mark", "#mark-16 .aim-mark", "#mark-16 .aim-mark.ready"]
     expect marks.map(mark => tab.count(css(mark))) == counts
     expect tab.attribute(css("#plot-16"), "aria-description") == words
   }
