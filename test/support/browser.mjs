@@ -59,7 +59,8 @@ function launch(profile) {
 
 // Opens the page, with `prelude` run before its own script. `use` is given a function that
 // evaluates JavaScript there, as if a person had just clicked. It also gets `crash`, which kills the
-// browser and opens the page again, and `behindAnotherTab`, which hides the page for a while.
+// browser and opens the page again, `behindAnotherTab`, which hides the page for a while, and
+// `showOnPhone`, which gives it a phone's screen.
 export async function withPage(prelude, use) {
   const server = serve(process.env.SITE);
   await once(server, "listening");
@@ -95,9 +96,14 @@ export async function withPage(prelude, use) {
     await browser.send("Page.bringToFront", {}, sessionId);
   }
 
+  function showOnPhone(width, height) {
+    const screen = { width, height, deviceScaleFactor: 2, mobile: true };
+    return browser.send("Emulation.setDeviceMetricsOverride", screen, sessionId);
+  }
+
   try {
     await open();
-    await use(run, { crash, behindAnotherTab });
+    await use(run, { crash, behindAnotherTab, showOnPhone });
   } finally {
     browser.send("Browser.close", {});
     await browser.exited;

@@ -14,3 +14,8 @@ ul { display: flex; flex-wrap: wrap; align-content: start; justify-content: cent
 ul:empty { display: none; }
 li { margin: 0; white-space: nowrap; }
 p { color: var(--muted-foreground); }
+
+/* The keyboard is much smaller on a phone, so its labels are drawn larger. */
+@media (max-width: 700px) {
+  text { font-size: 20px; translate: 0 2px; }
+}

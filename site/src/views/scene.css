@@ -43,8 +43,9 @@
 
 /* The picture is much smaller on a phone, so its words are drawn larger. */
 @media (max-width: 700px) {
-  .mound text { font-size: 22px; translate: 0 7px; }
-  .aim-mark, .aim-mark.ready { translate: 26px -16px; scale: 1.15; }
+  /* A name moves to the right, to clear the stem in the next row. */
+  .mound text { font-size: 28px; translate: 12px 11px; stroke: #1c2a20; stroke-width: 5; stroke-linejoin: round; paint-order: stroke; }
+  .aim-mark, .aim-mark.ready { translate: -22px -14px; scale: 1.15; }
   .song text { font-size: 25px; }
   .from-hole text { font-size: 20px; }
 }
