@@ -43,6 +43,18 @@ pub view Guide(on.close) {
         "grows for three weeks."
       </p>
       <p>
+        <b>"An aim finds a note that lasts. "</b>
+        "Under Tend, choose an interval and what to tune it to, and press an offer. That's the note "
+        "that the reed will have once dry, so an aimed reed sounds flat until it dries. It's watered "
+        "for you, and has a target beside it."
+      </p>
+      <p>
+        <b>"The days wait for your pinch. "</b>
+        "Once an aimed reed has its length it's ready, and its target turns to a hand. No day passes "
+        "until you pinch it, drop the aim or cut it down. One that stops growing by itself at its "
+        "aim needs no pinch."
+      </p>
+      <p>
         <b>"The wind picks the chord. "</b>
         "A reed sings only when enough wind reaches it, and any taller reed straight upwind "
         "shelters it. So plant with all eight winds in mind."

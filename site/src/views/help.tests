@@ -30,6 +30,13 @@ test "the guide says when days drift" {
   expect tab.has_text(role(:dialog), "only while its tab can be seen")
 }
 
+test "the guide explains aims, and why an aimed reed is flat" {
+  tab = open_garden()
+  tab.click("How it works")
+  expect tab.has_text(role(:dialog), "an aimed reed sounds flat until it dries")
+  expect tab.has_text(role(:dialog), "No day passes until you pinch it")
+}
+
 test "the keys turn the wind, water and pass a day, once each however long they're held" {
   tab = open_garden(pair())
   for key in ["e", "e", "q", "w", "w"] { tab.press(key) }
