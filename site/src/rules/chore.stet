@@ -27,7 +27,11 @@ spec fn is_done(chore: Chore, before: Garden, after: Garden) -> Bool {
       changes_only(place, before, after)
     :set_aim(place, _) | :drop_aim(place) => changes_only(place, before, after)
     :sow_saved(place, _) => keeps_other_plots(place, before, after)
-    :pass_night(_) => if before.is_waiting() { after == before } else { after.day == before.day + 1 }
+    :pass_night(_) => if before.is_waiting() {
+      after == before
+    } else {
+      after.day == before.day + 1
+    }
     else => after.plots == before.plots and after.day == before.day
   }
 }

@@ -4,6 +4,7 @@ import ../helpers { open_garden, saved_garden }
 import ../rules/bed { plot_count }
 import ../rules/names
 import ../rules/reed { Reed }
+import ../rules/tuning
 
 with test_tabs
 
@@ -32,6 +33,15 @@ test "in every plot, each control makes its own change to the saved garden, and 
 
   tab.click("Cup")
   expected.pour(place, 4)
+  expect saved_garden(tab) == expected
+
+  [offer, ..] = tuning.offers(expected.reed_at(place) else never, :octave, tuning.fork) else never
+  tab.click(css(".offers button:first-child"))
+  expected.set_aim(place, offer.length)
+  expect saved_garden(tab) == expected and expected.reed_at(place)?.aim() == offer
+
+  tab.click("Drop the aim")
+  expected.drop_aim(place)
   expect saved_garden(tab) == expected
 
   tab.click("Wax over hole 2")
@@ -105,6 +115,16 @@ test "a garden that an earlier version saved carries on, until the gardener star
   for step in ["A bare bed", "Start over"] { tab.click(step) }
   tab.reload()
   expect tab.count(css(".stalk")) == 0 and tab.stored(:local, "garden") == earlier_save()
+}
+
+test "a reed that was growing before there were aims has none, and keeps its water" {
+  tab = open_garden()
+  growing = earlier_save().replace(`"water":0,"is_pinched":true`, `"water":5,"is_pinched":false`)
+  tab.store(:unsent, "garden", growing)
+  tab.reload()
+  expect tab.texts(css("aside h2, #aim, #soil")) == ["Teal", "Water in the soil: 5 sips"]
+  tab.click("Next day")
+  expect tab.texts(css("aside dd"))[0] == "53.1 cm, 3 joints"
 }
 
 test "an unreadable garden gives way only to a press under a warning, and its text is kept" {

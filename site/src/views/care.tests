@@ -1,7 +1,7 @@
 import json
 import random
 import test_tabs { css }
-import ../helpers { open_garden, pair, sung_notes }
+import ../helpers { open_garden, pair, saved_garden, sung_notes }
 import ../rules/garden { Garden }
 import ../rules/helpers as rules_helpers
 import ../rules/reed { Seed }
@@ -105,6 +105,43 @@ test "whatever a forecast says is what the panel says when that day comes" {
     tab.store(:unsent, "garden", json.encode(race))
     for _ in 0..nights / 7 { tab.click("Next week") }
     for _ in 0..nights % 7 { tab.click("Next day") }
+    [note, _, _, harmony] = tab.texts(css("#note, aside dd")) else panic("the reed isn't shown")
+    expect foretold == if harmony == "the deepest in the bed" { note } else { "{note} {harmony}" }
+  }
+}
+
+// The same race, with most of its growing reeds aimed a night or two ahead.
+fn aimed_race(luck: Int) -> Garden {
+  var race = close_race(luck), rng = random.new(luck)
+  for (place, plant) in race.reeds() {
+    in_reach = plant.aims_in_reach()
+    if in_reach.is_empty() or rng.chance(0.2) { continue }
+    race.set_aim(place, in_reach[rng.below(min(in_reach.size, 20))].length)
+  }
+
+  race
+}
+
+test "forecasts come true among aimed reeds, if each is pinched on time" {
+  set_time_limit(120s)
+  race = aimed_race(each(0..8))
+  tab = open_garden(race)
+  forecasts = tab.texts(css(".forecast"))
+  expect not forecasts.is_empty() and race.reeds().any(((_, plant)) => plant.is_aimed())
+  for forecast in forecasts {
+    (date, foretold) = forecast.cut_text(": ")
+    nights = date.words().list().filter_map(word => word.to_int()).first() else 1
+    tab.store(:unsent, "garden", json.encode(race))
+    while (saved_garden(tab)?.day else never) < nights {
+      for line in tab.texts(css(".ready-reeds button")) {
+        for step in [line, "Pinch the tip"] { tab.click(step) }
+      }
+
+      nights_left = nights - (saved_garden(tab)?.day else never)
+      tab.click(if nights_left >= 7 { "Next week" } else { "Next day" })
+    }
+
+    tab.click("Row 4, plot 2: Bittern")
     [note, _, _, harmony] = tab.texts(css("#note, aside dd")) else panic("the reed isn't shown")
     expect foretold == if harmony == "the deepest in the bed" { note } else { "{note} {harmony}" }
   }
