@@ -58,12 +58,28 @@ spec fn keeps_pinches_and_wax(chore: Chore, before: Garden, after: Garden) -> Bo
   }
 }
 
+// Only a night changes a reed's length or its note. It brings each aim a day nearer, and nothing
+// else touches an aim but setting it, dropping it or a pinch.
+spec fn keeps_notes_and_aims(chore: Chore, before: Garden, after: Garden) -> Bool {
+  every place in 0..bed.plot_count {
+    if before.plots[place] is :standing(was) and after.plots[place] is :standing(now) {
+      if after.day != before.day {
+        not was.is_ready() and reed.is_a_day_nearer(was, now)
+      } else {
+        (now.length(), now.pitch()) == (was.length(), was.pitch())
+          and (chore is :set_aim(_, _) | :drop_aim(_) | :pinch(_) or now.aim() == was.aim())
+      }
+    }
+  }
+}
+
 // Returns false if a seed that was meant for the tin couldn't be had, or didn't fit, or if one
 // that was to be thrown away had gone.
 pub fn Chore.carry_out(self, edit tended: Garden) -> Bool {
   claim is_done(self, old tended, tended)
   claim keeps_seeds(self, old tended, tended)
   claim keeps_pinches_and_wax(self, old tended, tended)
+  claim keeps_notes_and_aims(self, old tended, tended)
 
   match self {
     :sow_wild(place, kind) => tended.sow_wild(place, kind)

@@ -266,6 +266,7 @@ spec fn is_next_morning(before: Plot, after: Plot) -> Bool {
     :sown(seed) => after is :standing(sprout) and sprout == Reed(sprout.number, seed)
     :standing(was) => after is :standing(now)
       and reed.is_a_night_older(was, now)
+      and reed.is_a_day_nearer(was, now)
       and (now.green_length > was.green_length) == was.is_growing()
       and was.holes.size <= now.holes.size <= was.holes.size + 1
       and every index, hole in now.holes {

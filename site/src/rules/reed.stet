@@ -230,10 +230,29 @@ pub fn Reed.is_aimed(self) -> Bool { @aimed_length is not none }
 // It has the length that it was aimed at, and only a pinch is wanting.
 pub fn Reed.is_ready(self) -> Bool { @aimed_length == @green_length }
 
-pub fn Reed.aim(self) -> Aim? { @aim_for(try @aimed_length) }
+pub fn Reed.aim(self) -> Aim? {
+  claim result?.length == @aimed_length
+
+  @aim_for(try @aimed_length)
+}
 
 // Gives none if the reed can't grow to just that length.
 pub fn Reed.aim_for(self, length: Length) -> Aim? {
+  claim (result is not none)
+    == (@is_growing()
+      and any sips in 0..=9 * (21 - @age) { length_after(@green_length, sips) == length })
+  claim if result is some(aim) {
+    aim.length == length and aim.days >= 0 and (aim.days == 0) == (length == @green_length)
+  }
+
+  // Once the fewest sips have stepped over a length, more of them can't land on it.
+  spec fewest = sips_between(@green_length, length)
+  prove every sips in fewest + 1..=9 * (21 - @age) {
+    length_after(@green_length, sips) >= length_after(@green_length, fewest)
+  } by {
+    more_water_is_longer(@green_length, fewest, sips)
+  }
+
   if not @is_growing() or not is_in_reach(@green_length, @age, length) { return none }
   days = sips_between(@green_length, length).ceil_div(aimed_sips_a_night)
   Aim { length, note: @dry_pitch_at(length), days }
@@ -265,6 +284,9 @@ fn is_in_reach(length: Length, age: Age, aimed: Length) -> Bool {
 
 // The fewest sips that make a stem at least as long as `aimed`.
 fn sips_between(length: Length, aimed: Length) -> Int {
+  claim 0 <= result <= 1400 and length_after(length, result) >= aimed
+  claim every fewer in 0..result { length_after(length, fewer) < aimed }
+
   var sips = 0, longer = length
   while longer < aimed {
     longer = lengthened(longer, 1)
@@ -272,6 +294,20 @@ fn sips_between(length: Length, aimed: Length) -> Int {
   }
 
   sips
+}
+
+// The sips that a stem has had come off those that it needs, and the rest take it to the same
+// place.
+proof fn sips_count_down(length: Length, aimed: Length, drunk: Int) {
+  require 0 <= drunk <= sips_between(length, aimed)
+
+  spec longer = lengthened(length, drunk)
+  claim sips_between(longer, aimed) == sips_between(length, aimed) - drunk
+  claim lengthened(longer, sips_between(longer, aimed))
+    == lengthened(length, sips_between(length, aimed))
+
+  sips_add_up(length, drunk, sips_between(longer, aimed))
+  sips_add_up(length, drunk, sips_between(length, aimed) - drunk)
 }
 
 // Does nothing if that length is out of reach, as it may be once another tab has passed a day.
@@ -306,9 +342,13 @@ pub spec fn is_unaimed(before: Reed, after: Reed) -> Bool {
 pub fn Reed.pass_night(edit self) {
   claim (@green_length > old @green_length) == (old @is_growing() and not old @is_ready())
   claim is_a_night_older(old self, self)
+  claim is_a_day_nearer(old self, self)
 
-  if @aimed_length is some(aimed) {
+  // The aim is put back in the morning, if the reed is still growing.
+  last_aim = @aimed_length.take()
+  if last_aim is some(aimed) {
     drunk = min(sips_between(@green_length, aimed), aimed_sips_a_night)
+    proof sips_count_down(@green_length, aimed, drunk)
     @green_length = lengthened(@green_length, drunk)
   } else if @is_growing() {
     drunk = min(@water, sips_a_night)
@@ -317,10 +357,7 @@ pub fn Reed.pass_night(edit self) {
   }
 
   @age = min(@age + 1, dry_age)
-  if not @is_growing() {
-    @water = 0
-    @aimed_length = none
-  }
+  if @is_growing() { @aimed_length = last_aim } else { @water = 0 }
 }
 
 // A growing reed drinks up to eight sips and the dew, and any other keeps its length. An aimed one
@@ -341,12 +378,40 @@ pub spec fn is_a_night_older(before: Reed, after: Reed) -> Bool {
     and after.is_pinched == before.is_pinched
 }
 
+// No night carries a reed past its aim, or changes its note. The reed has that length just when the
+// days that it was offered have run out, and the aim ends overnight only if it has.
+pub spec fn is_a_day_nearer(before: Reed, after: Reed) -> Bool {
+  if before.aim() is some(aim) {
+    after.green_length <= aim.length
+      and (after.green_length == aim.length) == (aim.days <= 1)
+      and if after.is_growing() {
+        after.aim() == Aim { ..aim, days: max(aim.days - 1, 0) }
+      } else {
+        after.green_length == aim.length
+      }
+  }
+}
+
+// Whatever befalls a reed that stops at the length that it was offered, it dries to that very note.
+pub proof fn dries_to_its_aim(before: Reed, offer: Aim, after: Reed) {
+  require before.aim_for(offer.length) == offer and is_same_plant(before, after)
+  require after.green_length == offer.length and after.age == 42
+  claim after.pitch() == offer.note
+}
+
 spec fn length_after(length: Length, sips: Int) -> Int {
   claim length <= result <= 1400
 
   if sips <= 0 { return length }
   earlier = length_after(length, sips - 1)
   min(earlier + earlier / 64, 1400)
+}
+
+proof fn sips_add_up(length: Length, first: Int, then: Int) {
+  require first >= 0 and then >= 0
+  claim length_after(length_after(length, first), then) == length_after(length, first + then)
+
+  if then > 0 { sips_add_up(length, first, then - 1) }
 }
 
 // No sip is wasted, until the stem has its full length.
