@@ -249,8 +249,6 @@ pub fn Reed.aim_for(self, length: Length) -> Aim? {
   spec fewest = sips_between(@green_length, length)
   prove every sips in fewest + 1..=9 * (21 - @age) {
     length_after(@green_length, sips) >= length_after(@green_length, fewest)
-  } by {
-    more_water_is_longer(@green_length, fewest, sips)
   }
 
   if not @is_growing() or not is_in_reach(@green_length, @age, length) { return none }
@@ -378,7 +376,7 @@ pub spec fn is_a_night_older(before: Reed, after: Reed) -> Bool {
     and after.is_pinched == before.is_pinched
 }
 
-// No night carries a reed past its aim, or changes its note. The reed has that length just when the
+// No night carries a reed past its aim, or changes the aim. The reed has that length just when the
 // days that it was offered have run out, and the aim ends overnight only if it has.
 pub spec fn is_a_day_nearer(before: Reed, after: Reed) -> Bool {
   if before.aim() is some(aim) {
