@@ -5,9 +5,9 @@ sound, and keeps your garden in the browser. It's written in Stet, whose pages a
 have been tried mostly in Chromium.
 
 Press **Listen**, and turn the wind to hear another chord. Choose a plot to sow it, or a reed to
-water it, pinch its tip or cross it with a neighbor. Then go on a day or a week, or let the days
-drift by. The share button copies a link at which a friend can hear your garden and take a seed
-home. The **?** button has a short guide and the keys.
+water it, aim it at a note, pinch its tip or cross it with a neighbor. Then go on a day or a week,
+or let the days drift by. The share button copies a link at which a friend can hear your garden and
+take a seed home. The **?** button has a short guide and the keys.
 
     stet run --watch                    # serves it at http://127.0.0.1:8080
     stet prove --thorough
@@ -35,7 +35,8 @@ dries,** since drying shrinks the stem and raises its note.
 - **Ending.** An aim ends when you pinch the reed, even early, drop the aim or cut the reed down. It
   also ends if the reed stops growing by itself at its aim, and then no day waits.
 
-Aims are saved with the garden. A link has none, and a visitor can set none.
+The picture puts a target beside an aimed reed, and a hand beside a ready one. Aims are saved with
+the garden. A link has none, and a visitor can set none.
 
 ## The rules that it keeps
 
@@ -58,6 +59,15 @@ Aims are saved with the garden. A link has none, and a visitor can set none.
   stands straight upwind, and then gets what the figures give.
 - **A night lengthens every growing reed by what it drinks,** and no other. More sips make it
   longer, up to its full length. At what age it stops growing is only tested.
+- **No night carries an aimed reed past its aim.** It gets there in just the days that were offered,
+  and if it stops there, it dries to exactly the note that was offered. Watering it by hand does
+  nothing. Any length in reach can be aimed at, and no other. Which of them are offered, and that
+  they're pure, is only tested.
+- **No night passes while a reed is ready.** That the buttons are off, and when drifting goes on,
+  are only tested.
+- **An aim never pinches a reed.** Setting or dropping one leaves that reed's soil empty, and
+  changes no reed's length or note, and no other plot. While a reed stands, its aim changes only if
+  you set or drop one or pinch it, or it stops growing at that aim.
 - **A stem keeps its length until its 28th day, and has lost 1 to 6% by its 42nd.** Drying never
   lowers its note. Just how much a given wall shrinks, and how far that lowers a hole, is only
   tested.
@@ -88,6 +98,8 @@ Aims are saved with the garden. A link has none, and a visitor can set none.
 - Two windows that can both be seen can still save at once. If days drift in one, and a night falls
   within about 5 ms of a pinch in the other, it can undo the pinch. That's up to one change in 500,
   so let days drift only in the window that you're tending.
+- A tab that's still running the page from before there were aims doesn't wait for a ready reed, and
+  drops every aim when it saves. Reload it first.
 - They say what a call does if it returns. Only working out the chord is also proved not to panic.
 
 ### Only tested
@@ -102,7 +114,11 @@ Aims are saved with the garden. A link has none, and a visitor can set none.
   speed.
 - **That each control asks for the right change, in the plot that's chosen,** and that days pass
   only when you ask, and never in a tab that can't be seen.
+- **Which aims are offered, and what a reed can be tuned to.** A plain search checks the offers for
+  reeds of any shape, length and age.
 - **All that the page shows:** the picture, the keyboard, the forecasts and the table.
+  test/phone.mjs measures reeds' names and the keyboard's labels, which are at least 11 px on a
+  phone 390 px wide.
 - **That a wind's column in "The eight chords" has just the notes that sound** in that steady wind,
   with every reed heard. A page test compares each column with the chord, in beds of up to 80 notes.
 - **That the garden outlasts a crash.** test/crash.mjs kills Chromium a few seconds after a pinch.
@@ -166,6 +182,8 @@ down, and is done where it's written.
   all Es, even those below it, and a reed's own note is one of its octaves.
 - What to tune to and the interval stay chosen from one reed to the next, until a reload. Where that
   reed can't be tuned to, the fork stands in.
+- Pressing a ready reed's line only chooses it. If the lines need more than about five rows, they
+  scroll.
 - If the saved garden can't be read, days stop drifting, so that only a press replaces it.
 - A garden that an earlier version of the page saved carries on. That version doesn't see what's
   done to it afterward.
@@ -176,10 +194,11 @@ down, and is done where it's written.
 
 | In site/src | |
 |-|-|
-| rules/ | Reeds, the garden, its chores, the wind and the chord, as plain values with their claims |
+| rules/ | Reeds, their tuning, the garden, its chores, the wind and the chord, as plain values with their claims |
 | sound/ | The synthesizer, and how a wall becomes a timbre |
 | state/ | The saved garden, the weather, the speakers and the shortcuts |
 | views/ | The picture and the panels, each beside its styles and its page tests |
 
 It uses Stet's look, icons, dialog, toasts, tabs, tooltips, shortcuts and data_table. It leaves out
-extra/undo, because a pinch has to be permanent.
+extra/undo, because a pinch has to be permanent, and combobox, because an aim's two lists are short
+enough for a plain select.
