@@ -5,9 +5,9 @@ sound, and keeps your garden in the browser. It's written in Stet, whose pages a
 have been tried mostly in Chromium.
 
 Press **Listen**, and turn the wind to hear another chord. Choose a plot to sow it, or a reed to
-water it, aim it at a note, pinch its tip or cross it with a neighbor. Then go on a day or a week,
-or let the days drift by. The share button copies a link at which a friend can hear your garden and
-take a seed home. The **?** button has a short guide and the keys.
+water it, aim it at a note, pinch its tip, cross it with a neighbor or trim it once it's dry. Then
+go on a day or a week, or let the days drift by. The share button copies a link at which a friend
+can hear your garden and take a seed home. The **?** button has a short guide and the keys.
 
     stet run --watch                    # serves it at http://127.0.0.1:8080
     stet prove --thorough
@@ -15,6 +15,13 @@ take a seed home. The **?** button has a short guide and the keys.
     stet release                        # writes the site to site/dist
 
 Sound needs an https address, or localhost.
+
+## Open question for the owner
+
+**May a trim take a joint off a pinched reed?** By the figures for trimming it could, but SPEC.md
+says that pinching permanently fixes a reed's number of joints, and nothing has lifted that rule. So
+just those trims are refused, and the page says why. A pinched reed that ends just above a joint can
+therefore be trimmed only a little, or not at all. One that was never pinched can lose joints.
 
 ## Aiming a reed
 
@@ -37,6 +44,22 @@ dries,** since drying shrinks the stem and raises its note.
 
 The picture puts a target beside an aimed reed, and a hand beside a ready one. Aims are saved with
 the garden. A link has none, and a visitor can set none.
+
+## Trimming a reed
+
+Under **Tend**, a dry reed has **Trim 1 mm** and **Trim 1 cm**, each beside the note that it would
+give. **A trim only raises a note,** and can't be undone.
+
+- **A press** takes exactly that much off the length shown, at once, with no question and no key.
+  You can trim again and again, even while the days wait for a ready reed.
+- **Afterward** the reed counts as the longest green stem that would have dried to its new length,
+  and all the figures below follow from that. It stays dry and never grows. Its holes keep their
+  heights, notes and wax, and aims that were tuned to it stay as they are.
+- **Limits.** That green stem has to be at least 160 mm, and end at least 40 mm above each hole,
+  waxed or not. A pinched reed also has to keep all its joints. A trim that can't be made is never
+  made in part: its button is off, and a sentence beside it says why.
+
+Trims are saved, and show in links that are copied afterward. A visitor can't trim.
 
 ## The rules that it keeps
 
@@ -142,6 +165,7 @@ down, and is done where it's written.
 | Joints | The green stem's length / (100 + bore / 2), so drying doesn't change them |
 | Dryness, from 0 to 100 | (age − 28) × 100 / 14, from 28 days old to 42 |
 | Shrinking, in thousandths | (60 − thickness / 2) × dryness / 100. That's 6% in the end for the thinnest wall, and 1% for the thickest. A length or a hole's height is then its green one × (1000 − shrinking) / 1000 |
+| A trimmed reed's green stem | ((its new length + 1) × 1000 − 1) / (1000 − shrinking), which is the longest that dries to that length |
 | A stem's threshold | 14 + length / 60 + thickness / 7 + bore / 14 − dryness / 25 |
 | A hole's threshold | Its stem's + 18 |
 | Shelter, in percent | A taller reed straight upwind gives 45 + its lead in length / 6, but at most 75, and then 6 less for each plot between them. Only the best shelter counts |
@@ -182,8 +206,14 @@ down, and is done where it's written.
   all Es, even those below it, and a reed's own note is one of its octaves.
 - What to tune to and the interval stay chosen from one reed to the next, until a reload. Where that
   reed can't be tuned to, the fork stands in.
-- Pressing a ready reed's line only chooses it. If the lines need more than about five rows, they
-  scroll.
+- Pressing a ready reed's line chooses it and opens **Tend**, but doesn't pinch it. If the lines
+  need more than about five rows, they scroll.
+- If several things stand in a trim's way, the sentence gives the first of these: the reed's length,
+  a hole, a pinched reed's joints.
+- If another tab has just trimmed or replaced the reed, and this one doesn't show that yet, a press
+  trims nothing, since it wouldn't give the note that was shown.
+- A garden keeps no record of what was trimmed off. So once a reed that was never pinched is dry,
+  its panel no longer says at how many joints it finished growing, only how many it has.
 - If the saved garden can't be read, days stop drifting, so that only a press replaces it.
 - A garden that an earlier version of the page saved carries on. That version doesn't see what's
   done to it afterward.
