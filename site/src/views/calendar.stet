@@ -3,6 +3,7 @@ import icons { Icon }
 import math { tau }
 import ../rules/names
 import ../state/tending
+import ./inspector
 
 const days_a_moon = 28
 
@@ -12,7 +13,7 @@ pub view Calendar() {
   <div class="calendar" role="group" aria-label="Time">
     <div class="ready-reeds" aria-live="polite">
       for (place, plant) in tending.garden.ready_reeds() key place {
-        <button class="link" on.click={tending.select(place)}>
+        <button class="link" on.click={inspector.open_tend(place)}>
           "{names.of(plant.number)} is ready to pinch."
         </button>
       }

@@ -206,6 +206,20 @@ test "each ready reed has its line, and the days wait for the last of them" {
     and tab.is_disabled("Next day")
 }
 
+test "a ready reed's line opens Tend, whichever reed was chosen, and leaves the pinch to be made" {
+  tab = open_garden()
+  _ = offers_for(tab, "Curlew", "octave")
+  for step in ["C♯5 +13¢ today", each("Row 4, plot 4: Alder", "Row 4, plot 2: Sorrel"), "Breed"] {
+    tab.click(step)
+  }
+
+  waiting = saved_garden(tab)
+  expect not tab.is_visible("Pinch the tip")
+  tab.click("Sorrel is ready to pinch.")
+  expect tab.texts(css("aside h2, [role=tab][aria-selected=true]")) == ["Sorrel", "Tend"]
+  expect tab.is_visible("Pinch the tip") and saved_garden(tab) == waiting
+}
+
 test "the lines are on the screen beside the day buttons, even for a whole bed on a phone" {
   set_time_limit(120s)
   tab = open_garden(rules_helpers.ready_flutes(each(1, 20)))

@@ -23,6 +23,11 @@ table Task | label: Str {
 // This stays as it is from one reed to the next.
 var chosen_task = Task.tend
 
+pub fn open_tend(place: Place) {
+  tending.select(place)
+  @chosen_task = :tend
+}
+
 pub view Inspector() {
   live place = tending.selected
 
