@@ -22,7 +22,7 @@ const aimed_sips_a_night = sips_a_night + 1
 pub const max_holes = 3
 pub const lowest_hole = 120
 
-// Beetles keep this far below the tip.
+// Every hole is at least this far below the tip.
 pub const tip_margin = 40
 
 pub type Length = Int where sprout_length <= it <= max_length
@@ -40,6 +40,14 @@ pub data Hole { height: Int, is_waxed: Bool = false }
 
 // A green length that a reed can grow to, the note that it would dry to, and how far off it is.
 pub data Aim { length: Length, note: Pitch, days: Int }
+
+pub table Trim | label: Str  | millimeters: Int {
+  fine         | "Trim 1 mm" | 1
+  coarse       | "Trim 1 cm" | 10
+}
+
+// The note that a trim would give, or why it can't be made.
+pub type TrimOutcome = gives(Pitch) | not_dry | too_short | too_near_a_hole | loses_a_fixed_joint
 
 pub table Stage | label: Str {
   growing       | "Growing"
@@ -460,6 +468,24 @@ pub spec fn is_rewaxed(before: Reed, after: Reed, index: Size, is_waxed: Bool) -
     and every other, hole in before.holes {
       after.holes[other] == if other == index { Hole { ..hole, is_waxed } } else { hole }
     }
+}
+
+// The longest green stem that would have dried to what this trim leaves.
+fn Reed.green_length_after(self, cut: Trim) -> Int {
+  ((@length() - cut.millimeters + 1) * 1000 - 1) / (1000 - @shrinkage())
+}
+
+pub fn Reed.outcome_of(self, cut: Trim) -> TrimOutcome {
+  if @stage() != :dry { return :not_dry }
+  length = Length.of(@green_length_after(cut)) else return :too_short
+  if @holes.any(hole => hole.height > length - tip_margin) { return :too_near_a_hole }
+  if @is_pinched and length / @joint_span() != @joints() { return :loses_a_fixed_joint }
+  :gives(@dry_pitch_at(length))
+}
+
+// Does nothing if the whole trim can't be made.
+pub fn Reed.trim(edit self, cut: Trim) {
+  if @outcome_of(cut) is :gives(_) { @green_length = @green_length_after(cut) }
 }
 
 // The reed as it will be, if it's left alone and no beetle comes. One that's ready drinks no more,
