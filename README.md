@@ -210,8 +210,8 @@ down, and is done where it's written.
   need more than about five rows, they scroll.
 - If several things stand in a trim's way, the sentence gives the first of these: the reed's length,
   a hole, a pinched reed's joints.
-- If another tab has just trimmed or replaced the reed, and this one doesn't show that yet, a press
-  trims nothing, since it wouldn't give the note that was shown.
+- If another tab has just changed or replaced the reed, and this one doesn't show that yet, a press
+  trims nothing, since it might not give the note that was shown.
 - A garden keeps no record of what was trimmed off. So once a reed that was never pinched is dry,
   its panel no longer says at how many joints it finished growing, only how many it has.
 - If the saved garden can't be read, days stop drifting, so that only a press replaces it.

@@ -2,7 +2,7 @@
 // what's proved of those holds for any that's added later.
 import ./bed { Place }
 import ./garden { Garden, Plot, changes_only, is_pinch_of, keeps_other_plots, keeps_reeds }
-import ./reed { Length, Seed, Water }
+import ./reed { Length, Reed, Seed, Trim, Water }
 import ./wall { Wall, Wild }
 
 pub type Chore =
@@ -13,6 +13,7 @@ pub type Chore =
   | drop_aim(Place)
   | pinch(Place)
   | set_wax(Place, hole: Size, is_waxed: Bool)
+  | trim(Place, seen: Reed, Trim)
   | save_seed(mother: Place, father: Place, luck: Int)
   | accept_gift(Wall)
   | discard_seed(Seed, seen_at: Size)
@@ -89,6 +90,7 @@ pub fn Chore.carry_out(self, edit tended: Garden) -> Bool {
     :drop_aim(place) => tended.drop_aim(place)
     :pinch(place) => tended.pinch(place)
     :set_wax(place, hole, is_waxed) => tended.set_wax(place, hole, is_waxed)
+    :trim(place, seen, cut) => tended.trim(place, seen, cut)
     :save_seed(mother, father, luck) => return tended.save_seed(mother, father, luck)
     :accept_gift(gift) => return tended.accept_gift(gift)
     :discard_seed(seed, seen_at) => return tended.discard_seed(seed, seen_at)

@@ -2,7 +2,7 @@
 import json { Json }
 import random { Rng }
 import ./bed { Place, plot_count }
-import ./reed { Length, Reed, Seed, Water }
+import ./reed { Length, Reed, Seed, Trim, Water }
 import ./wall { Wall, Wild }
 
 pub const tin_size = 12
@@ -187,6 +187,12 @@ pub fn Garden.set_wax(edit self, place: Place, hole: Size, is_waxed: Bool) {
   }
 
   if edit @plots[place] is :standing(plant) { plant.set_wax(hole, is_waxed) }
+}
+
+// Does nothing unless the plot holds just the reed that was seen. Another tab may have trimmed or
+// replaced it, and then the trim wouldn't give the note that was shown.
+pub fn Garden.trim(edit self, place: Place, seen: Reed, cut: Trim) {
+  if edit @plots[place] is :standing(plant) and plant == seen { plant.trim(cut) }
 }
 
 // Cuts down or digs up what's in one plot, and touches no other.

@@ -139,6 +139,13 @@ test "beetles bore an aimed reed as they do one that's watered by hand" {
   expect bored > 0
 }
 
+test "a reed isn't trimmed if it has been trimmed, replaced or cut since it was seen" {
+  var garden = flutes([(0, 400), (1, 400)], age: 42)
+  seen = garden.reed_at(0) else never
+  for place in [0, 0, 1, 2] { garden.trim(place, seen, :coarse) }
+  expect garden.reeds().map(((_, plant)) => plant.length()) == [376, 386]
+}
+
 type Corner = Int where 0 <= it <= 1
 
 type Chore =

@@ -11,6 +11,19 @@ pub fn shaped(length: Length, bore: Gene, thickness: Gene, age: Age = 0) -> Reed
   Reed(0, seed, length: length, age: age)
 }
 
+// A flute that finished growing by itself at this length, got one hole, and has dried.
+pub fn dry_holed_flute(length: Length, height: Int) -> Reed {
+  var plant = Reed(0, Seed.wild(:flute), length: length, age: reed.grown_age)
+  plant.bore_hole(height)
+  plant.after_nights(reed.dry_age)
+}
+
+pub fn dry_pinched_flute(length: Length) -> Reed {
+  var plant = Reed(0, Seed.wild(:flute), length: length)
+  plant.pinch()
+  plant.after_nights(reed.dry_age)
+}
+
 // A garden of marsh flutes, each given by its place and length, and numbered in that order.
 pub fn flutes(stems: [(Place, Length)], age: Age = 0) -> Garden {
   var reeds = List<(Place, Reed)>()

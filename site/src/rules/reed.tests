@@ -1,5 +1,5 @@
 import json
-import ./helpers { shaped, thicket }
+import ./helpers { dry_holed_flute, dry_pinched_flute, shaped, thicket }
 
 // Its bore is 23 mm wide, and its joints are 137 mm apart.
 fn flute(length: Length, age: Age = 0) -> Reed {
@@ -177,19 +177,6 @@ test "a saved reed keeps its aim, which has to be in its reach" {
   for length in ["300", "423"] {
     expect json.try_decode<Reed>(saved.replace("422", length)) is none
   }
-}
-
-// A flute with one hole, which is bored before it dries.
-fn dry_holed_flute(length: Length, height: Int) -> Reed {
-  var plant = flute(length, age: grown_age)
-  plant.bore_hole(height)
-  plant.after_nights(dry_age)
-}
-
-fn dry_pinched_flute(length: Length) -> Reed {
-  var plant = flute(length)
-  plant.pinch()
-  plant.after_nights(dry_age)
 }
 
 fn green_length_once_trimmed(length: Length, cut: Trim) -> Int {

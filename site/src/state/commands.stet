@@ -1,4 +1,5 @@
-// The keyboard's shortcuts. Pinching and cutting have none, since a stray key can't be undone.
+// The keyboard's shortcuts. Pinching, trimming and cutting have none, since a stray key can't be
+// undone.
 import widgets/shortcuts { Command }
 import ./speaker
 import ./tending

@@ -7,7 +7,7 @@ import ../rules/chore { Chore }
 import ../rules/garden { Garden, Plot }
 import ../rules/news
 import ../rules/postcard
-import ../rules/reed { Length, Seed, Water }
+import ../rules/reed { Length, Reed, Seed, Trim, Water }
 import ../rules/starter
 import ../rules/wall { Wall, Wild }
 
@@ -80,6 +80,8 @@ pub fn pinch(place: Place) {
 }
 
 pub fn set_wax(place: Place, hole: Size, is_waxed: Bool) { tend(:set_wax(place, hole, is_waxed)) }
+
+pub fn trim(place: Place, seen: Reed, cut: Trim) { tend(:trim(place, seen, cut)) }
 
 // Returns false, and leaves the plot alone, if it no longer holds the reed or seed that was seen.
 pub fn clear(place: Place, seen: Plot) -> Bool {

@@ -1,4 +1,4 @@
-// Watering, pinching, aiming and waxing, with a forecast of where a reed's note is going.
+// Watering, pinching, aiming, trimming and waxing, with a forecast of where a reed's note is going.
 import icons { Icon }
 import ../rules/bed { Place }
 import ../rules/notes
@@ -6,6 +6,7 @@ import ../rules/reed { Reed, Water }
 import ../rules/wind
 import ../state/tending
 import ./aiming { AimChooser, CurrentAim }
+import ./trimming { Trimming }
 
 table Pouring | label: Str | sips: Water {
   sip         | "Sip"      | 1
@@ -26,16 +27,22 @@ pub view Care(place: Place, plant: Reed) {
     <AimChooser place={place} plant={plant}/>
   } else {
     <section>
-      <p id="finished">
-        if plant.is_pinched { "It was pinched at " } else { "It finished growing at " }
-        "{plant.joints().with_noun("joint", "joints")}, and will never have more."
-      </p>
+      <p id="finished">{finished_text(plant)}</p>
       if plant.stage() != :dry {
         <Forecast plant={plant} nights={reed.dry_age - plant.age}/>
       }
     </section>
   }
+  if plant.stage() == :dry { <Trimming place={place} plant={plant}/> }
   if not plant.holes.is_empty() { <Holes place={place} plant={plant}/> }
+}
+
+fn finished_text(plant: Reed) -> Text {
+  ending = "{plant.joints().with_noun("joint", "joints")}, and will never have more."
+  if plant.is_pinched { return "It was pinched at {ending}" }
+
+  // A trim may have taken off some of the joints that it grew.
+  if plant.stage() == :dry { "It has {ending}" } else { "It finished growing at {ending}" }
 }
 
 view Watering(place: Place, plant: Reed) {

@@ -1,0 +1,106 @@
+import test_tabs { BrowserTab, css }
+import ../helpers { offers_for, open_garden, saved_garden }
+import ../rules/garden { Garden }
+import ../rules/helpers as rules_helpers
+import ../rules/reed { Seed }
+
+with test_tabs
+
+fn note_and_stem(tab: BrowserTab) -> List<Text> { tab.texts(css("#note, aside dd"))[..2] }
+
+// What's beside "Trim 1 mm", and then what's beside "Trim 1 cm".
+fn outcomes(tab: BrowserTab) -> List<Text> { tab.texts(css(".trim p")) }
+
+fn buttons_on(tab: BrowserTab) -> List<Text> { tab.texts(css(".trim button:not([disabled])")) }
+
+test "each trim takes its length off at once, and gives the note beside it" {
+  tab = open_garden()
+  tab.click("Row 4, plot 4: Alder")
+  expect note_and_stem(tab) == ["E4 +41¢", "49.9 cm, 4 joints"]
+  expect outcomes(tab) == ["E4 +45¢", "F4 −24¢"]
+  tab.click("Trim 1 mm")
+  expect note_and_stem(tab) == ["E4 +45¢", "49.8 cm, 4 joints"] and outcomes(tab)[1] == "F4 −21¢"
+  tab.click("Trim 1 cm")
+  expect note_and_stem(tab) == ["F4 −21¢", "48.8 cm, 4 joints"]
+  expect tab.has_text(css("#stage"), "Dry,") and tab.is_visible("Over Bittern")
+  expect tab.texts(css("aside dd"))[2] == "38¢ above the major third"
+}
+
+test "an aim that falls flat is trimmed into tune, but not until the reed is dry" {
+  tab = open_garden()
+  _ = offers_for(tab, "The tuning fork", "octave")
+  for step in ["A4 −10¢ in 2 days", "Next week", "Pinch the tip"] {
+    tab.click(step)
+    expect tab.count(css(".trim")) == 0
+  }
+
+  for _ in 0..4 { tab.click("Next week") }
+  expect tab.has_text(css("#stage"), "Drying") and tab.count(css(".trim")) == 0
+  tab.click("Next week")
+  expect note_and_stem(tab) == ["A4 −10¢", "37.9 cm, 2 joints"]
+  tab.click("Trim 1 mm")
+  expect note_and_stem(tab) == ["A4 −5¢", "37.8 cm, 2 joints"]
+  tab.click("Trim 1 mm")
+  expect note_and_stem(tab) == ["A4 −1¢", "37.7 cm, 2 joints"]
+}
+
+test "a reed that was never pinched can lose a joint, and isn't said to have grown fewer" {
+  tab = open_garden()
+  for _ in 0..2 { tab.click("Next week") }
+  _ = offers_for(tab, "Bittern", "fifth")
+  tab.click("A♭4 −33¢ in 1 day")
+  for _ in 0..4 { tab.click("Next week") }
+  expect note_and_stem(tab) == ["A♭4 −33¢", "40.8 cm, 3 joints"]
+  tab.click("Trim 1 cm")
+  expect note_and_stem(tab) == ["A♭4 +8¢", "39.8 cm, 3 joints"]
+  tab.click("Trim 1 cm")
+  expect note_and_stem(tab) == ["A4 −49¢", "38.8 cm, 2 joints"]
+  expect tab.texts(css("#finished")) == ["It has 2 joints, and will never have more."]
+}
+
+test "a pinched reed's button is off where the trim would cost it a joint" {
+  tab = open_garden(Garden([(16, rules_helpers.dry_pinched_flute(422))]))
+  tab.click("Trim 1 cm")
+  expect note_and_stem(tab) == ["A♭4 +8¢", "39.8 cm, 3 joints"] and buttons_on(tab) == ["Trim 1 mm"]
+  tab.click("Trim 1 mm")
+  expect buttons_on(tab).is_empty()
+  expect outcomes(tab)
+    == List.filled(2, "It would lose a joint, and a pinched reed keeps them all.")
+  expect tab.texts(css("#finished")) == ["It was pinched at 3 joints, and will never have more."]
+}
+
+test "trims stop short of a waxed hole, which keeps its note and its wax" {
+  var plant = rules_helpers.dry_holed_flute(400, 340)
+  plant.set_wax(0, true)
+  tab = open_garden(Garden([(16, plant)]))
+  expect note_and_stem(tab)[1] == "38.6 cm, 2 joints" and tab.texts(css(".hole b")) == ["B4 +31¢"]
+  tab.click("Trim 1 cm")
+  expect note_and_stem(tab) == ["A4 +3¢", "37.6 cm, 2 joints"]
+  for _ in 0..9 {
+    expect buttons_on(tab) == ["Trim 1 mm"] and outcomes(tab)[1] == "It would end too near a hole."
+    tab.click("Trim 1 mm")
+  }
+
+  expect note_and_stem(tab) == ["A4 +44¢", "36.7 cm, 2 joints"] and buttons_on(tab).is_empty()
+  expect outcomes(tab) == List.filled(2, "It would end too near a hole.")
+  expect tab.is_checked("Wax over hole 1") and tab.texts(css(".hole b")) == ["B4 +31¢"]
+}
+
+test "the shortest reed can't be trimmed" {
+  tab = open_garden(Garden([(16, rules_helpers.dry_pinched_flute(160))]))
+  expect note_and_stem(tab)[1] == "15.4 cm, 1 joint"
+  expect tab.is_disabled("Trim 1 mm") and tab.is_disabled("Trim 1 cm")
+  expect outcomes(tab) == List.filled(2, "It would be shorter than a reed can be.")
+}
+
+test "a reed that's trimmed from its full length doesn't grow again" {
+  tab = open_garden(Garden([(16, Reed(0, Seed.wild(:horn), length: 1400).after_nights(42))]))
+  expect note_and_stem(tab)[1] == "136.5 cm, 12 joints"
+  tab.click("Trim 1 cm")
+  expect note_and_stem(tab) == ["B2 +34¢", "135.5 cm, 12 joints"]
+  trimmed = saved_garden(tab)?.plots
+  tab.press("w")
+  tab.click("Next week")
+  expect note_and_stem(tab) == ["B2 +34¢", "135.5 cm, 12 joints"]
+  expect saved_garden(tab)?.plots == trimmed and tab.count(css(".pourings, .offers")) == 0
+}
