@@ -1,7 +1,8 @@
-import test_tabs { BrowserTab, css }
-import ../helpers { offers_for, open_garden, saved_garden }
+import test_tabs { BrowserTab, css, open_tab, wait }
+import ../helpers { aim_sorrel, offers_for, open_garden, saved_garden }
 import ../rules/garden { Garden }
 import ../rules/helpers as rules_helpers
+import ../rules/names
 import ../rules/reed { Seed }
 
 with test_tabs
@@ -103,4 +104,87 @@ test "a reed that's trimmed from its full length doesn't grow again" {
   tab.click("Next week")
   expect note_and_stem(tab) == ["B2 +34¢", "135.5 cm, 12 joints"]
   expect saved_garden(tab)?.plots == trimmed and tab.count(css(".pourings, .offers")) == 0
+}
+
+test "the chord and the table follow a trim, which outlasts a reload and a week, in every tab" {
+  (first, second) = (open_garden(), open_tab("/"))
+  for tab in [first, second] { tab.click("Row 4, plot 4: Alder") }
+  for step in ["Listen", "Wind from the south"] { first.click(step) }
+  expect first.texts(css(".chord li")).has("E4 +41¢")
+  for step in ["Trim 1 mm", "Trim 1 cm"] { first.click(step) }
+  sounding = first.texts(css(".chord li"))
+  expect sounding.has("F4 −21¢") and not sounding.has("E4 +41¢")
+  expect first.texts(css("#reed-18 .song text")) == ["F4"]
+  expect first.texts(css("tbody tr")).filter(row => row.starts_with("Alder"))
+    == ["Alder F4 −21¢ N E SE S SW NW 48.8 cm 4 Dry clear, hollow"]
+
+  trimmed: List<Text> = ["F4 −21¢", "48.8 cm, 4 joints"]
+  expect note_and_stem(second) == trimmed
+  first.reload()
+  first.click("Row 4, plot 4: Alder")
+  expect note_and_stem(first) == trimmed
+  first.click("Next week")
+  expect [first, second].all(tab => note_and_stem(tab) == trimmed)
+}
+
+test "a trimmed reed is drawn shorter, with the joints that it has left" {
+  tab = open_garden(rules_helpers.flutes([(16, 414)], age: 42))
+  tab.click("Trim 1 cm")
+  wait(5s)
+
+  // 390 mm are 89.7 units of the picture.
+  expect tab.attribute(css("#reed-16 .stem"), "d")?.ends_with(" -89.7") == true
+  expect tab.attribute(css("#reed-16 .joints"), "d")?.bytes.count(byte => byte == 'M') == 2
+}
+
+test "new offers follow a trimmed root, and an aim that was tuned to it stays" {
+  tab = open_garden()
+  aim_sorrel(tab)
+  tab.click("Row 1, plot 3: Bittern")
+  expect note_and_stem(tab) == ["C♯3 −45¢", "126.3 cm, 11 joints"]
+  for _ in 0..3 { tab.click("Trim 1 cm") }
+  expect note_and_stem(tab) == ["C♯3 −4¢", "123.3 cm, 11 joints"]
+  tab.click("Row 4, plot 2: Sorrel")
+  expect tab.texts(css("#aim, #days-left"))
+    == ["Aimed at A♭4 −33¢", "3 days left. It's watered for you."]
+  expect offers_for(tab, "Bittern", "fifth") == ["A♭4 −9¢ in 3 days", "A♭3 +6¢ in 8 days"]
+}
+
+test "a reed can be trimmed while the days wait, and they go on waiting" {
+  tab = open_garden()
+  _ = offers_for(tab, "Curlew", "octave")
+  for step in ["C♯5 +13¢ today", "Row 4, plot 4: Alder", "Trim 1 mm"] { tab.click(step) }
+  expect note_and_stem(tab)[1] == "49.8 cm, 4 joints"
+  expect tab.is_disabled("Next day") and tab.is_disabled("Next week")
+  for step in ["Breed", "Sorrel is ready to pinch."] { tab.click(step) }
+  expect tab.texts(css("aside h2")) == ["Sorrel"] and tab.is_visible("Pinch the tip")
+  expect saved_garden(tab)?.reed_at(16)?.is_pinched == false
+}
+
+test "two tabs trim one reed by turns while days drift, and both halves of a double click count" {
+  (first, second) = (open_garden(), open_tab("/"))
+  for tab in [first, second] { tab.click("Row 4, plot 4: Alder") }
+  second.click("Let days drift")
+  for tab in [first, second, first] {
+    shown = outcomes(tab)[0]
+    tab.click("Trim 1 mm")
+    wait(3s)
+    expect [first, second].all(either => note_and_stem(either)[0] == shown)
+  }
+
+  second.double_click("Trim 1 mm")
+  expect note_and_stem(first)[1] == "49.4 cm, 4 joints" and first.is_visible("Week 1, day 4")
+}
+
+test "a trim makes its own change to the saved garden in every plot, and no other" {
+  set_time_limit(120s)
+  var expected = rules_helpers.flutes(List.filled_by(20, place => (place, 600 + place)), age: 42)
+  _ = expected.accept_gift(Seed.wild(:horn).wall)
+  tab = open_garden(expected)
+  for (place, seen) in expected.reeds() {
+    cut = Trim.all[place % 2]
+    for step in ["{bed.label(place)}: {names.of(place)}", Text(cut.label)] { tab.click(step) }
+    expected.trim(place, seen, cut)
+    expect saved_garden(tab) == expected and expected.reed_at(place) != seen
+  }
 }

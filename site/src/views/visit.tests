@@ -85,6 +85,16 @@ test "a friend sees no aim, and can set none" {
   }
 }
 
+test "a link shows the trims that were made before it was copied, and a friend can make none" {
+  gardener = open_garden()
+  for step in ["Row 4, plot 4: Alder", "Trim 1 mm", "Trim 1 cm"] { gardener.click(step) }
+  friend = follow_link(gardener)
+  gardener.click("Trim 1 mm")
+  friend.click("Row 4, plot 4: Alder")
+  expect friend.texts(css("#note, aside dd"))[..2] == ["F4 −21¢", "48.8 cm, 4 joints"]
+  expect gardener.count(css(".trim")) == 2 and friend.count(css(".trim")) == 0
+}
+
 test "a link that was copied before there were aims still opens" {
   tab = open_tab(
     "/#visit=gd5AYWIHhwAz3WV2a0Kq1tPp7CbtYAUAAACCMEMzisHlaMA6AoRUD5OUGsi00RgoGBkYKAwZkAE"
