@@ -55,6 +55,12 @@ pub view Guide(on.close) {
         "aim needs no pinch."
       </p>
       <p>
+        <b>"A trim brings it into tune. "</b>
+        "Under Tend, a dry reed can be trimmed by 1 mm or 1 cm, to the note beside the button. A trim "
+        "only raises a note, and can't be undone. It stops short of any hole, and a pinched reed "
+        "keeps all its joints."
+      </p>
+      <p>
         <b>"The wind picks the chord. "</b>
         "A reed sings only when enough wind reaches it, and any taller reed straight upwind "
         "shelters it. So plant with all eight winds in mind."

@@ -37,6 +37,13 @@ test "the guide explains aims, and why an aimed reed is flat" {
   expect tab.has_text(role(:dialog), "No day passes until you pinch it")
 }
 
+test "the guide explains trimming, and that it only raises a note" {
+  tab = open_garden()
+  tab.click("How it works")
+  expect tab.has_text(role(:dialog), "a dry reed can be trimmed by 1 mm or 1 cm")
+  expect tab.has_text(role(:dialog), "A trim only raises a note")
+}
+
 test "the keys turn the wind, water and pass a day, once each however long they're held" {
   tab = open_garden(pair())
   for key in ["e", "e", "q", "w", "w"] { tab.press(key) }
