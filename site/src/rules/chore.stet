@@ -19,11 +19,12 @@ pub type Chore =
   | discard_seed(Seed, seen_at: Size)
   | pass_night(luck: Int)
 
-// No chore loses a reed or digs up a seed. A pinch takes effect, and only a night moves the date or
-// reaches more than one plot. No night passes while a reed is ready.
+// No chore loses a reed or digs up a seed. A pinch or a trim takes effect, and only a night moves
+// the date or reaches more than one plot. No night passes while a reed is ready.
 spec fn is_done(chore: Chore, before: Garden, after: Garden) -> Bool {
   keeps_reeds(before, after) and match chore {
     :pinch(place) => is_pinch_of(place, before, after)
+    :trim(place, seen, cut) => garden.is_trim_of(place, seen, cut, before, after)
     :sow_wild(place, _) | :pour(place, _) | :set_wax(place, _, _) =>
       changes_only(place, before, after)
     :set_aim(place, _) | :drop_aim(place) => changes_only(place, before, after)
@@ -59,15 +60,16 @@ spec fn keeps_pinches_and_wax(chore: Chore, before: Garden, after: Garden) -> Bo
   }
 }
 
-// Only a night changes a reed's length or its note. It brings each aim a day nearer, and nothing
-// else touches an aim but setting it, dropping it or a pinch.
+// Only a night, or a trim in its own plot, changes a reed's length or its note. A night brings each
+// aim a day nearer, and nothing else touches an aim but setting it, dropping it or a pinch.
 spec fn keeps_notes_and_aims(chore: Chore, before: Garden, after: Garden) -> Bool {
   every place in 0..bed.plot_count {
     if before.plots[place] is :standing(was) and after.plots[place] is :standing(now) {
       if after.day != before.day {
         not was.is_ready() and reed.is_a_day_nearer(was, now)
       } else {
-        (now.length(), now.pitch()) == (was.length(), was.pitch())
+        ((chore is :trim(trimmed, _, _) and trimmed == place)
+            or (now.length(), now.pitch()) == (was.length(), was.pitch()))
           and (chore is :set_aim(_, _) | :drop_aim(_) | :pinch(_) or now.aim() == was.aim())
       }
     }
@@ -81,6 +83,7 @@ pub fn Chore.carry_out(self, edit tended: Garden) -> Bool {
   claim keeps_seeds(self, old tended, tended)
   claim keeps_pinches_and_wax(self, old tended, tended)
   claim keeps_notes_and_aims(self, old tended, tended)
+  claim self is :trim(_, _, _) or garden.cuts_no_stem(old tended, tended)
 
   match self {
     :sow_wild(place, kind) => tended.sow_wild(place, kind)

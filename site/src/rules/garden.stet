@@ -20,6 +20,7 @@ pub type Garden {
   claim @next_number >= 0
   claim @plots.size == plot_count and @tin.size <= tin_size
   claim every method except [clear] { keeps_reeds(old self, self) }
+  claim every method except [clear, trim] { cuts_no_stem(old self, self) }
 
 pub Garden is Json
 
@@ -32,6 +33,14 @@ pub spec fn keeps_reeds(before: Garden, after: Garden) -> Bool {
       :bare => true
       :sown(seed) => later == :sown(seed) or (later is :standing(sprout) and sprout.seed == seed)
       :standing(was) => later is :standing(now) and reed.is_same_plant(was, now)
+    }
+  }
+}
+
+pub spec fn cuts_no_stem(before: Garden, after: Garden) -> Bool {
+  every place in 0..plot_count {
+    if before.plots[place] is :standing(was) and after.plots[place] is :standing(now) {
+      now.green_length >= was.green_length
     }
   }
 }
@@ -189,9 +198,22 @@ pub fn Garden.set_wax(edit self, place: Place, hole: Size, is_waxed: Bool) {
   if edit @plots[place] is :standing(plant) { plant.set_wax(hole, is_waxed) }
 }
 
+// The reed that was seen in this plot is trimmed, if it's still there, and nothing else has
+// changed.
+pub spec fn is_trim_of(place: Place, seen: Reed, cut: Trim, before: Garden, after: Garden) -> Bool {
+  changes_only(place, before, after)
+    and if before.plots[place] == :standing(seen) {
+      after.plots[place] is :standing(now) and reed.is_trimmed(seen, now, cut)
+    } else {
+      after.plots[place] == before.plots[place]
+    }
+}
+
 // Does nothing unless the plot holds just the reed that was seen. Another tab may have trimmed or
 // replaced it, and then the trim wouldn't give the note that was shown.
 pub fn Garden.trim(edit self, place: Place, seen: Reed, cut: Trim) {
+  claim is_trim_of(place, seen, cut, old self, self)
+
   if edit @plots[place] is :standing(plant) and plant == seen { plant.trim(cut) }
 }
 

@@ -81,7 +81,9 @@ pub type Reed {
   claim every method { is_same_plant(old self, self) }
   claim every method except [bore_hole, set_wax] { @holes == old @holes }
   claim every method except [pinch] { @is_pinched == old @is_pinched }
-  claim every method except [pass_night] { @age == old @age and @green_length == old @green_length }
+  claim every method except [pass_night] { @age == old @age }
+  claim every method except [pass_night, trim] { @green_length == old @green_length }
+  claim every method except [trim] { @green_length >= old @green_length }
   claim every method except [set_aim, drop_aim, pinch, pass_night] {
     @aimed_length == old @aimed_length
   }
@@ -92,18 +94,16 @@ pub Reed is Json
 pub Reed is Bytes { skip aimed_length }
 
 // What has to hold between a reed and any later state of it. Above all, a pinch is permanent, and
-// fixes the number of joints.
+// fixes the number of joints. Only a dry stem can have been cut shorter, and none grows again.
 pub spec fn is_same_plant(before: Reed, after: Reed) -> Bool {
   after.number == before.number
     and after.seed == before.seed
-    and after.green_length >= before.green_length
+    and (after.green_length >= before.green_length or after.age == dry_age)
+    and (after.green_length <= before.green_length
+      or (not before.is_pinched and before.age < dry_age))
     and after.age >= before.age
     and keeps_holes(before, after)
-    and if before.is_pinched {
-      after.is_pinched
-        and after.joints() == before.joints()
-        and after.green_length == before.green_length
-    }
+    and if before.is_pinched { after.is_pinched and after.joints() == before.joints() }
 }
 
 // A hole never closes or moves, though it may be waxed. A dry stem gets no new one.
@@ -119,7 +119,7 @@ pub proof fn stays_the_same_plant(first: Reed, second: Reed, third: Reed) {
   claim is_same_plant(first, third)
 }
 
-// Drying can shorten a pinched stem, but nothing can lengthen it.
+// Drying or a trim can shorten a pinched stem, but nothing can lengthen it.
 pub proof fn pinched_is_never_longer(before: Reed, after: Reed) {
   require before.is_pinched and is_same_plant(before, after)
   claim after.length() <= before.length()
@@ -398,7 +398,8 @@ pub spec fn is_a_day_nearer(before: Reed, after: Reed) -> Bool {
   }
 }
 
-// Whatever befalls a reed that stops at the length that it was offered, it dries to that very note.
+// A reed that stops at the length that it was offered dries to that very note, and has it until
+// it's trimmed.
 pub proof fn dries_to_its_aim(before: Reed, offer: Aim, after: Reed) {
   require before.aim_for(offer.length) == offer and is_same_plant(before, after)
   require after.green_length == offer.length and after.age == 42
@@ -476,6 +477,20 @@ fn Reed.green_length_after(self, cut: Trim) -> Int {
 }
 
 pub fn Reed.outcome_of(self, cut: Trim) -> TrimOutcome {
+  // A trim is refused only for a reason that's true of every stem that would dry to its length.
+  claim every green: Length {
+    if dried(self, green) == @length() - length_on_button(cut) {
+      match result {
+        :gives(_) | :not_dry => true
+        :too_short => false
+        :too_near_a_hole => any hole in @holes { green < hole.height + 40 }
+        :loses_a_fixed_joint => @is_pinched and green / @joint_span() < @joints()
+      }
+    }
+  }
+
+  claim (result == :not_dry) == (@age < 42)
+
   if @stage() != :dry { return :not_dry }
   length = Length.of(@green_length_after(cut)) else return :too_short
   if @holes.any(hole => hole.height > length - tip_margin) { return :too_near_a_hole }
@@ -485,13 +500,51 @@ pub fn Reed.outcome_of(self, cut: Trim) -> TrimOutcome {
 
 // Does nothing if the whole trim can't be made.
 pub fn Reed.trim(edit self, cut: Trim) {
+  claim is_trimmed(old self, self, cut)
+  claim is_unharmed_by_trim(old self, self)
+
   if @outcome_of(cut) is :gives(_) { @green_length = @green_length_after(cut) }
+}
+
+// These two have README.md's figures, so that a slip in the code's is caught.
+spec fn length_on_button(cut: Trim) -> Int {
+  if cut == :fine { 1 } else { 10 }
+}
+
+spec fn dried(plant: Reed, green_length: Int) -> Int {
+  green_length * (1000 - (60 - plant.seed.wall.thickness / 2)) / 1000
+}
+
+// A dry reed loses just the length on the button, has just the note that was shown, and counts as
+// the longest green stem that dries to its new length. A refused trim changes nothing.
+pub spec fn is_trimmed(before: Reed, after: Reed, cut: Trim) -> Bool {
+  if before.outcome_of(cut) is :gives(shown) {
+    before.age == 42
+      and after == Reed { ..before, green_length: after.green_length }
+      and after.length() == before.length() - length_on_button(cut)
+      and after.pitch() == shown
+      and dried(before, after.green_length + 1) > after.length()
+  } else {
+    after == before
+  }
+}
+
+// A trim that does anything raises the stem's note, and no trim retunes a hole or sets a reed
+// growing.
+spec fn is_unharmed_by_trim(before: Reed, after: Reed) -> Bool {
+  (after == before or after.pitch() > before.pitch())
+    and after.stage() == before.stage()
+    and after.holes == before.holes
+    and every index, hole in before.holes {
+      after.height_now(hole.height) == before.height_now(hole.height)
+        and after.hole_pitch(index) == before.hole_pitch(index)
+    }
 }
 
 // The reed as it will be, if it's left alone and no beetle comes. One that's ready drinks no more,
 // so it has the note that it would if it were pinched on time.
 pub fn Reed.after_nights(self, nights: Int) -> Reed {
-  claim is_same_plant(self, result)
+  claim is_same_plant(self, result) and result.green_length >= @green_length
 
   var later = copy self
   for _ in 0..nights { later.pass_night() }

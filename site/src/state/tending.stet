@@ -81,7 +81,11 @@ pub fn pinch(place: Place) {
 
 pub fn set_wax(place: Place, hole: Size, is_waxed: Bool) { tend(:set_wax(place, hole, is_waxed)) }
 
-pub fn trim(place: Place, seen: Reed, cut: Trim) { tend(:trim(place, seen, cut)) }
+pub fn trim(place: Place, seen: Reed, cut: Trim) {
+  claim tend(Chore.trim(place, seen, cut)) called
+
+  tend(:trim(place, seen, cut))
+}
 
 // Returns false, and leaves the plot alone, if it no longer holds the reed or seed that was seen.
 pub fn clear(place: Place, seen: Plot) -> Bool {
