@@ -70,4 +70,11 @@ await withPage(tap, async (run, { behindAnotherTab }) => {
     await waitFor(dateWhenHidden, date);
   });
   await waitFor(true, async () => await date() !== dateWhenHidden);
+
+  // Two trims take Alder to 47.9 cm, and its voice moves with it.
+  for (const button of ["Let days drift", "Wind from the south", "Alder"]) await run(`press("${button}")`);
+  await expectAfter("Hear this reed alone", "Alder");
+  await run(`press("Trim 1 cm")`);
+  await expectAfter("Trim 1 cm", "");
+  await waitFor(true, async () => await run("decibelsAt(351.4)") > audible);
 });
