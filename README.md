@@ -75,7 +75,8 @@ Trims are saved, and show in links that are copied afterward. A visitor can't tr
   gives each note that it's sent one voice, tells every other voice to fade, and never starts or
   retunes one by itself. Loudness, timbre and the samples are only tested.
 - **Pinching a plot stops the growing reed in it, and permanently fixes its joints.** It never grows
-  again, and no other plot changes. How many joints a length has is only tested.
+  again, no trim takes a joint off it, and no other plot changes. How many joints a length has is
+  only tested.
 - **A hole never closes or moves,** and only waxing changes its wax. A night adds at most one hole
   to a reed, and none to one that's already dry.
 - **Tall plants shelter short ones.** A reed gets less than the whole wind just when a taller one
@@ -91,9 +92,16 @@ Trims are saved, and show in links that are copied afterward. A visitor can't tr
 - **An aim never pinches a reed.** Setting or dropping one leaves that reed's soil empty, and
   changes no reed's length or note, and no other plot. While a reed stands, its aim changes only if
   you set or drop one or pinch it, or it stops growing at that aim.
-- **A stem keeps its length until its 28th day, and has lost 1 to 6% by its 42nd.** Drying never
-  lowers its note. Just how much a given wall shrinks, and how far that lowers a hole, is only
+- **A stem keeps its length until its 28th day, and has lost 1 to 6% to drying by its 42nd.** Drying
+  never lowers its note. Just how much a given wall shrinks, and how far that lowers a hole, is only
   tested.
+- **A trim shortens only the dry reed that it's asked of, by exactly 1 mm or 1 cm, to exactly the
+  note that was offered,** which is higher. The reed then counts as the longest green stem that
+  dries to that length, and never grows. A trim is refused only for a reason that's true, or because
+  the plot no longer holds the reed as it was seen, and then nothing changes. That each button asks
+  for its own trim of the chosen reed, and has its own note or reason beside it, is only tested.
+- **A trim changes no hole's height, note or wax, and no wall, other plot, seed or date.** Nothing
+  but a night or a trim changes a standing reed's length or note.
 - **Walls are inherited.** A seed is saved just when its parents are in seed, are neighbors or one
   reed, and the tin has room. Each of its genes is between theirs, give or take 8 in 100, and a seed
   sprouts with the wall that it had. That seedlings vary is only tested.
@@ -139,6 +147,8 @@ Trims are saved, and show in links that are copied afterward. A visitor can't tr
   only when you ask, and never in a tab that can't be seen.
 - **Which aims are offered, and what a reed can be tuned to.** A plain search checks the offers for
   reeds of any shape, length and age.
+- **That the sound, the picture, the table and new offers follow a trim.** A plain search also
+  checks whole runs of trims, on reeds of any shape, down to where they're refused.
 - **All that the page shows:** the picture, the keyboard, the forecasts and the table.
   test/phone.mjs measures reeds' names and the keyboard's labels, which are at least 11 px on a
   phone 390 px wide.
