@@ -65,6 +65,9 @@ Trims are saved, and show in links that are copied afterward. A visitor can't tr
 
 ### Proved, for every garden and every wind
 
+The proofs are about the garden and its chord. That the page shows them rightly, and that each
+button asks for what it says, is only tested.
+
 - **Every tone in the chord comes from one living or dried stem,** and has the pitch of that stem or
   of an open hole in it. No stem or hole sounds twice. A pitch is what the figures below give for
   that length and bore, so a longer pipe is lower, and a hole's note is above its stem's.
@@ -77,8 +80,9 @@ Trims are saved, and show in links that are copied afterward. A visitor can't tr
 - **Pinching a plot stops the growing reed in it, and permanently fixes its joints.** It never grows
   again, no trim takes a joint off it, and no other plot changes. How many joints a length has is
   only tested.
-- **A hole never closes or moves,** and only waxing changes its wax. A night adds at most one hole
-  to a reed, and none to one that's already dry.
+- **A hole never closes, or moves along its stem,** though it sinks as the stem dries. Only you put
+  wax on or take it off. A night adds at most one hole to a reed, and none to one that's already
+  dry.
 - **Tall plants shelter short ones.** A reed gets less than the whole wind just when a taller one
   stands straight upwind, and then gets what the figures give.
 - **A night lengthens every growing reed by what it drinks,** and no other. More sips make it
@@ -87,34 +91,31 @@ Trims are saved, and show in links that are copied afterward. A visitor can't tr
   and if it stops there, it dries to exactly the note that was offered. Watering it by hand does
   nothing. Any length in reach can be aimed at, and no other. Which of them are offered, and that
   they're pure, is only tested.
-- **No night passes while a reed is ready.** That the buttons are off, and when drifting goes on,
-  are only tested.
+- **No night passes while a reed is ready.** When drifting goes on again is only tested.
 - **An aim never pinches a reed.** Setting or dropping one leaves that reed's soil empty, and
   changes no reed's length or note, and no other plot. While a reed stands, its aim changes only if
   you set or drop one or pinch it, or it stops growing at that aim.
-- **A stem keeps its length until its 28th day, and has lost 1 to 6% to drying by its 42nd.** Drying
-  never lowers its note. Just how much a given wall shrinks, and how far that lowers a hole, is only
+- **A stem doesn't shrink until it's past 28 days old, and has shrunk by 1 to 6% at 42.** Drying
+  never lowers its note. Just how much a given wall shrinks, and how far its holes sink, is only
   tested.
 - **A trim shortens only the dry reed that it's asked of, by exactly 1 mm or 1 cm, to exactly the
   note that was offered,** which is higher. The reed then counts as the longest green stem that
-  dries to that length, and never grows. A trim is refused only for a reason that's true, or because
-  the plot no longer holds the reed as it was seen, and then nothing changes. That each button asks
-  for its own trim of the chosen reed, and has its own note or reason beside it, is only tested.
+  dries to that length, and never grows.
+- **A trim is refused only for a reason that's true,** or because another tab has just changed the
+  reed. A refused trim changes nothing. No trim reaches a hole, but that it stops a full 40 mm above
+  each is only tested.
 - **A trim changes no hole's height, note or wax, and no wall, other plot, seed or date.** Nothing
   but a night or a trim changes a standing reed's length or note.
-- **Walls are inherited.** A seed is saved just when its parents are in seed, are neighbors or one
-  reed, and the tin has room. Each of its genes is between theirs, give or take 8 in 100, and a seed
-  sprouts with the wall that it had. That seedlings vary is only tested.
+- **Walls are inherited.** Breeding gives a seed just when both parents are in seed, they're
+  neighbors or the same reed, and the tin has room. Each of its genes is between theirs, give or
+  take 8 in 100, and it sprouts with that wall. That seedlings vary is only tested.
 - **Watering, waxing, sowing and clearing change just the one plot.** Sowing a saved seed, or
-  throwing it away, takes just that seed from the tin. No other chore takes a seed from the tin, and
-  none but a pinch pinches a reed.
-- **The saved garden loses no reed or sown seed without a yes** in a dialog. The page can write to
-  it in three ways: by a chore, which keeps them all; by clearing a plot, after a yes for that plot,
-  if it still holds the reed or seed that was asked about; and by starting over, after a yes to
-  that. The questions' wording is only tested.
+  throwing it away, takes just that seed from the tin. No reed is pinched unless you pinch it.
+- **The page removes no reed or sown seed without a yes** in a dialog, either to starting over or to
+  clearing that plot. A plot is cleared only if it still holds the seed that was asked about, or a
+  reed with the same name and seed. Storage can still lose them, as the next section says.
 - **A seed leaves the tin only by being sown, or after a yes** to throwing that seed away or to
-  starting over. The proof knows a seed by its genes and where it came from. Which of two seeds that
-  are just alike is taken, and that the question shows the right title and genes, are only tested.
+  starting over. If two seeds have the same genes and origin, which of them is taken is only tested.
 
 ### Where the proofs stop
 
@@ -122,16 +123,18 @@ Trims are saved, and show in links that are copied afterward. A visitor can't tr
   storage. They also trust `tend` and `clear` in state/tending.stet, which are one line each, not to
   put another garden in the saved one's place. Page tests compare what's saved after each control,
   in every plot.
-- They don't cover the browser's storage. If two tabs save within a few milliseconds, or storage is
-  full, or the browser is killed in the instant after a change, that change can be lost, even a
-  pinch. A saved garden that can't be read is replaced after a warning, and not a yes. Its text
-  stays in the browser's storage, but the page has no way to bring it back.
-- Two windows that can both be seen can still save at once. If days drift in one, and a night falls
-  within about 5 ms of a pinch in the other, it can undo the pinch. That's up to one change in 500,
-  so let days drift only in the window that you're tending.
-- A tab that's still running the page from before there were aims doesn't wait for a ready reed, and
-  drops every aim when it saves. Reload it first.
-- They say what a call does if it returns. Only working out the chord is also proved not to panic.
+- They don't cover the browser's storage. If storage is full, or the browser is killed in the
+  instant after a change, that change can be lost, even a pinch. The page tells you if it's full.
+- A saved garden that can't be read is replaced after a warning, and not a yes. Its text stays in
+  the browser's storage, but the page has no way to bring it back.
+- If two windows save at once, one can undo the other's change with no warning, even a pinch or a
+  trim. "At once" is within about 5 ms in the first garden, and up to about 50 ms in a crowded one.
+  With days drifting in a second window, a crowded bed lost one change in 400. So let days drift
+  only in the window that you're tending.
+- A tab that's still running the page from before there were aims doesn't wait for a ready reed. It
+  may fail to save, or drop every aim when it does. Reload it first.
+- The proofs say what a change does if it finishes. Only working out the chord is also proved never
+  to stop with an error.
 
 ### Only tested
 
