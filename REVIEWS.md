@@ -57,3 +57,56 @@ README.md names each of these gaps. I tried them, and each could hurt a gardener
 - Typing in the aim's lists and in dialogs, sorting 80 rows by each column, and 20 aims at once.
 
 I didn't listen to the sound, or try any other browser.
+
+## 2027-01-09, a second review, at 9cc8073
+
+One bug, on the narrowest phones. It does the same harm as the one above, but no press sets it off.
+I looked where that review didn't, on the released site in Chromium, with emulated touch screens.
+
+### Bug: a gust slides "Trim 1 cm" under a finger that's tapping "Trim 1 mm"
+
+**Input.** The first garden, on a touch screen 320 × 568, with **Gusts** on as it is at first.
+
+1. Choose Bittern, which is 126.3 cm. Set the wind to 4.5 m/s, and scroll to the trim buttons.
+2. While Bittern is "Singing", put a finger on "Trim 1 mm", 36 px below the top of that 44 px
+   button. Tap that same place ten times, a second apart.
+
+**Right answer.** Ten 1 mm trims, to 125.3 cm and C♯3 −31¢, which is what the same taps give with
+gusts off. README.md says that you can trim again and again, and a trim has no question and no undo.
+So the wind mustn't decide how much is cut.
+
+**What it did.** Both buttons jumped up by 18 px whenever Bittern fell "Silent", and back when it
+sang. Three taps landed on "Trim 1 cm", and left it at **122.6 cm and C♯3 +6¢**, 37¢ too high for
+good. A second run gave the same. Bittern is the deepest reed, so every "Over Bittern" moves with it.
+
+**How far it goes.** It takes a wind that gusts across the reed's threshold. At the first 5.5 m/s
+Bittern was trimmed rightly, and so it was by taps in the middle of the button. Alder's buttons jump
+too. At 330 and 335 px they jump between 5.5 and 11 m/s instead. The wind didn't move them at any
+width that I tried from 340 to 1920 px.
+
+### For the owner to decide
+
+- **On a phone or an upright tablet, "Sorrel is ready to pinch." still shows no way to pinch.** It
+  chooses Sorrel and opens Tend, as the ticket asks, but nothing scrolls. From the top of the page,
+  "Pinch the tip" was about 550 px below a 390 × 664 screen, and 230 px below a 768 × 950 one.
+- **A failed download is blamed on the browser.** When the server answered 503 for the sound's
+  script, Listen said "This browser won't make sound here." Pressing it again later worked.
+- **With a Russian keyboard layout, the E key didn't turn the wind.** Caps Lock is no trouble.
+
+### Tried, and found right
+
+- **The sound's samples.** Four reeds, with the longest, the shortest and extreme walls, were in
+  tune at 8, 44.1 and 96 kHz. A narrow, fully flared stem's octave is about as loud as its note.
+  Nothing clipped at 12 m/s, in sparse beds or one with 60 holes, and the highest peak was 0.79.
+- Mute and Listen in quick turns, a slow sound script, Back while listening, and five minutes of
+  drifting in a wandering wind with the sound on, in which memory stayed near 5 MB.
+- Breeding in a full bed: each plot's partners, 156 seeds' genes and parents, and a full tin.
+  Beetles' rates and heights, and the news, over 1,075 nights.
+- Killing the browser three times running, and a clock that was put back a day. No saved change was
+  lost. After a crash an older garden shows for about 0.2 s, and a scripted press then was dropped.
+- Shortcuts after a dozen controls, Enter pressed three times on five, and a double click on "Drop
+  the aim", which has "Soak" behind it. Tuning to a reed whose aim is dropped and set again.
+- Taps on reeds' names and bare plots, links copied from index.html or with a query, Back to a page
+  that wasn't cached, and storage that's blocked, which the page reports.
+
+I measured the sound but didn't hear it, and tried no real phone or other browser.
