@@ -38,12 +38,23 @@ function connect(chromium) {
   });
 }
 
-// Presses the button or the label that has this name.
-const press = `
-  window.press = name => [...document.querySelectorAll("button, label")]
-    .find(control => (control.ariaLabel ?? control.textContent.trim()) === name)
-    .click();
+// For use in the page. `control` finds the button or the label that has this name, and `press`
+// presses it without scrolling to it.
+const helpers = `
+  window.control = name => [...document.querySelectorAll("button, label")]
+    .find(control => (control.ariaLabel ?? control.textContent.trim()) === name);
+  window.press = name => control(name).click();
+  window.boxOf = name => control(name).getBoundingClientRect().toJSON();
+  window.texts = selector => [...document.querySelectorAll(selector)].map(found => found.innerText);
+  window.setWind = speed => {
+    const slider = document.querySelector("[aria-label='Wind strength']");
+    slider.value = speed;
+    slider.dispatchEvent(new Event("input", { bubbles: true }));
+  };
 `;
+
+// Where Stet keeps the page's garden.
+const gardenKey = "stet-account/:unsent/garden";
 
 function launch(profile) {
   const flags = ["--headless", "--no-sandbox", "--mute-audio", "--remote-debugging-pipe", "--window-size=1280,900"];
@@ -59,21 +70,23 @@ function launch(profile) {
 
 // Opens the page, with `prelude` run before its own script. `use` is given a function that
 // evaluates JavaScript there, as if a person had just clicked. It also gets `crash`, which kills the
-// browser and opens the page again, `behindAnotherTab`, which hides the page for a while, and
-// `showOnPhone`, which gives it a phone's screen.
+// browser and opens the page again, `behindAnotherTab`, which hides the page for a while, and the
+// other steps that are defined here.
 export async function withPage(prelude, use) {
   const server = serve(process.env.SITE);
   await once(server, "listening");
   const profile = mkdtempSync(join(tmpdir(), "reeds-"));
+  const address = `http://127.0.0.1:${server.address().port}/`;
   let browser, sessionId;
+  const send = (method, params) => browser.send(method, params, sessionId);
 
   async function open() {
     browser = launch(profile);
     const { targetId } = await browser.send("Target.createTarget", { url: "about:blank" });
     ({ sessionId } = await browser.send("Target.attachToTarget", { targetId, flatten: true }));
     await browser.send("Page.enable", {}, sessionId);
-    await browser.send("Page.addScriptToEvaluateOnNewDocument", { source: press + prelude }, sessionId);
-    await browser.send("Page.navigate", { url: `http://127.0.0.1:${server.address().port}/` }, sessionId);
+    await browser.send("Page.addScriptToEvaluateOnNewDocument", { source: helpers + prelude }, sessionId);
+    await browser.send("Page.navigate", { url: address }, sessionId);
   }
 
   async function run(expression) {
@@ -96,14 +109,39 @@ export async function withPage(prelude, use) {
     await browser.send("Page.bringToFront", {}, sessionId);
   }
 
-  function showOnPhone(width, height) {
-    const screen = { width, height, deviceScaleFactor: 2, mobile: true };
-    return browser.send("Emulation.setDeviceMetricsOverride", screen, sessionId);
+  // A window has a mouse, and scroll bars that take room. A phone or a tablet has neither.
+  async function showOn(width, height, isTouched) {
+    await send("Emulation.setTouchEmulationEnabled", { enabled: isTouched });
+    await send("Emulation.setDeviceMetricsOverride", { width, height, deviceScaleFactor: 1, mobile: isTouched });
+    await waitFor(height, () => run("innerHeight"));
+  }
+
+  const showOnPhone = (width, height) => showOn(width, height, true);
+  const showInWindow = (width, height) => showOn(width, height, false);
+
+  // Loads the page afresh with this text as its saved garden, or as a newcomer finds it.
+  async function openGarden(saved) {
+    await send("Page.navigate", { url: `${address}icon.svg` });
+    await send("Storage.clearDataForOrigin", { origin: new URL(address).origin, storageTypes: "all" });
+    if (saved) await run(`localStorage.setItem("${gardenKey}", ${JSON.stringify(saved)})`);
+    await send("Page.navigate", { url: address });
+    await waitFor(true, () => run(`document.querySelector(".stalk") !== null`));
+  }
+
+  async function click({ x, y }) {
+    for (const type of ["mousePressed", "mouseReleased"]) {
+      await send("Input.dispatchMouseEvent", { type, x, y, button: "left", clickCount: 1 });
+    }
+  }
+
+  async function tap({ x, y }) {
+    await send("Input.dispatchTouchEvent", { type: "touchStart", touchPoints: [{ x, y }] });
+    await send("Input.dispatchTouchEvent", { type: "touchEnd", touchPoints: [] });
   }
 
   try {
     await open();
-    await use(run, { crash, behindAnotherTab, showOnPhone });
+    await use(run, { crash, behindAnotherTab, showOnPhone, showInWindow, openGarden, click, tap });
   } finally {
     browser.send("Browser.close", {});
     await browser.exited;
@@ -115,10 +153,10 @@ export async function withPage(prelude, use) {
 // Fails unless `look` gives what's wanted within half a minute.
 export async function waitFor(wanted, look) {
   let found;
-  for (let tries = 0; tries < 150; tries++) {
+  for (let tries = 0; tries < 600; tries++) {
     found = await look();
     if (found === wanted) return;
-    await sleep(200);
+    await sleep(50);
   }
   throw new Error(`expected "${wanted}", but found "${found}"`);
 }
