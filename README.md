@@ -58,6 +58,8 @@ give. **A trim only raises a note,** and can't be undone.
 - **Limits.** That green stem has to be at least 160 mm, and end at least 40 mm above each hole,
   waxed or not. A pinched reed also has to keep all its joints. A trim that can't be made is never
   made in part: its button is off, and a sentence beside it says why.
+- **The buttons stay where they are.** No trim moves either of them on the screen, and no change in
+  the wind moves any control in the chosen reed's panel, for any reed and name, from 320 px wide up.
 
 Trims are saved, and show in links that are copied afterward. A visitor can't trim.
 
@@ -155,6 +157,9 @@ button asks for what it says, is only tested.
 - **All that the page shows:** the picture, the keyboard, the forecasts and the table.
   test/phone.mjs measures reeds' names and the keyboard's labels, which are at least 11 px on a
   phone 390 px wide.
+- **That no trim and no wind moves a control.** test/steady.mjs presses again and again in one
+  place. test/steady_any.mjs draws reeds, names, fonts, screens and scroll positions, and also looks
+  for words that are cut off or overlap. Both use Chromium, with text at its usual size.
 - **That a wind's column in "The eight chords" has just the notes that sound** in that steady wind,
   with every reed heard. A page test compares each column with the chord, in beds of up to 80 notes.
 - **That the garden outlasts a crash.** test/crash.mjs kills Chromium a few seconds after a pinch.
@@ -227,7 +232,8 @@ down, and is done where it's written.
   trims nothing, since it might not give the note that was shown.
 - A garden keeps no record of what was trimmed off. So once a reed that was never pinched is dry,
   its panel no longer says at how many joints it finished growing, only how many it has.
-- If the saved garden can't be read, days stop drifting, so that only a press replaces it.
+- If the saved garden can't be read, days stop drifting, so that only a press replaces it. If that
+  press is a trim, the warning leaves a gap until a plot is next chosen, so that nothing moves.
 - A garden that an earlier version of the page saved carries on. That version doesn't see what's
   done to it afterward.
 - A link holds the reeds as they were when it was copied. It can't be tended, and never replaces the

@@ -40,6 +40,7 @@ h1, h2 { margin: 0; color: var(--cream); font: 500 1.6rem/1.2 var(--font-heading
 .masthead { display: flex; flex-wrap: wrap; align-items: center; gap: 0 16px; min-height: 60px; }
 .masthead h1 { margin-right: auto; font-style: italic; }
 main > .alert { margin: 0 0 12px; }
+main > .alert.spent { visibility: hidden; }
 .extras { display: flex; }
 
 .garden {
@@ -68,6 +69,12 @@ main > .alert { margin: 0 0 12px; }
 .inspector :is(h3, p, dl) { margin: 0; }
 .inspector section { display: grid; gap: 8px; }
 .inspector [role="tabpanel"] { display: grid; gap: 18px; padding: 0; }
+
+/* No trim and no wind may move a control, so words that they change keep room for their longest. */
+.inspector .two-lines { min-height: 2lh; }
+
+/* These shift within their room, and a browser would scroll the page to follow them. */
+.inspector dd, .trim p, .chord li { overflow-anchor: none; }
 
 .inspector h3 {
   color: var(--muted-foreground);

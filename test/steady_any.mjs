@@ -1,12 +1,15 @@
 #!/usr/bin/env node
 // No trim and no wind moves a control in the chosen reed's panel, or leaves its words cut off or
-// overlapping. This draws reeds, names, screens and how far the page is scrolled. Set BEDS to try
+// overlapping. This draws reeds, names, fonts, screens and how far the page is scrolled. Set BEDS to try
 // more than the usual number of gardens.
 import assert from "node:assert/strict";
 import { withPage } from "./support/browser.mjs";
 import { garden, reed } from "./support/gardens.mjs";
 
 const beds = Number(process.env.BEDS ?? 16);
+
+// Each device has its own fonts, and few are as wide as these.
+const wideFonts = "--font-sans: DejaVu Sans, Verdana; --font-heading: DejaVu Serif, Georgia";
 
 // The same on every run.
 let luck = 1;
@@ -107,6 +110,7 @@ await withPage(`window.faultIn = ${faultIn}`, async (run, { showOnPhone, showInW
     const { saved, chosen } = anyBed();
     await openGarden(saved);
     await run(`press("Gusts")`);
+    if (bed % 4 === 3) await run(`document.documentElement.style.cssText = "${wideFonts}"`);
     for (const [place, task] of [[chosen[1], oneOf("Tend", "Tend", "Breed")], [chosen[0], "Tend"]]) {
       const [width, height] = [oneOf(320, between(320, 360), between(320, 460), between(460, 1400)), between(500, 1200)];
       await oneOf(showOnPhone, showInWindow)(width, height);

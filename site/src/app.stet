@@ -101,8 +101,8 @@ view Warnings() {
       "That link is damaged or cut short, so this is your own garden."
     </p>
   }
-  if tending.is_save_unreadable {
-    <p class="alert warning" role="alert">
+  if tending.is_save_unreadable or tending.keeps_warning_room {
+    <p class="alert warning" class.spent={not tending.is_save_unreadable} role="alert">
       "Your saved garden couldn't be read. "
       if tending.is_visiting { "Taking a seed home" } else { "Tending this one" }
       " will replace it."

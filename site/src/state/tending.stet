@@ -42,10 +42,17 @@ pub var selected: Place = first_place
 pub var latest_news = List<Text>()
 pub var is_drifting = false
 
+// A trim that replaces an unreadable garden ends its warning. The warning's room is kept until a
+// plot is next chosen, or the trim buttons would move up under the pointer.
+pub var keeps_warning_room = false
+
 // What follows the "#" in a link to the garden that's shown.
 pub fn link_fragment() -> Text { "{visit_prefix}{postcard.write(@garden)}" }
 
-pub fn select(place: Place) { @selected = place }
+pub fn select(place: Place) {
+  @selected = place
+  @keeps_warning_room = false
+}
 
 // Only this, `clear` and `start_over` may change the saved garden, as app.stet claims.
 fn tend(job: Chore) -> ignorable Bool {
@@ -84,6 +91,7 @@ pub fn set_wax(place: Place, hole: Size, is_waxed: Bool) { tend(:set_wax(place, 
 pub fn trim(place: Place, seen: Reed, cut: Trim) {
   claim tend(Chore.trim(place, seen, cut)) called
 
+  if @is_save_unreadable { @keeps_warning_room = true }
   tend(:trim(place, seen, cut))
 }
 
@@ -94,7 +102,7 @@ pub fn clear(place: Place, seen: Plot) -> Bool {
 
 pub fn start_over(fresh: Garden) {
   @saved.set(fresh)
-  @selected = first_place
+  select(first_place)
   @latest_news = []
   @is_drifting = false
 }

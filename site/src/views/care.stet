@@ -27,7 +27,7 @@ pub view Care(place: Place, plant: Reed) {
     <AimChooser place={place} plant={plant}/>
   } else {
     <section>
-      <p id="finished">{finished_text(plant)}</p>
+      <p id="finished" class.two-lines={plant.stage() == :dry}>{finished_text(plant)}</p>
       if plant.stage() != :dry {
         <Forecast plant={plant} nights={reed.dry_age - plant.age}/>
       }

@@ -1,14 +1,20 @@
-header, .spread { display: flex; justify-content: space-between; align-items: baseline; gap: 10px; }
-.pitch { flex: none; text-align: right; }
-#note { font: 1.6rem var(--font-heading); }
+/* The note's column has one width, so that a trim can't change where the name and the stage wrap. */
+header { display: grid; grid-template-columns: minmax(0, 1fr) 8rem; align-items: baseline; gap: 10px; }
+h2 { overflow-wrap: anywhere; }
+.pitch { display: flex; flex-direction: column; align-items: end; }
+.pitch p { white-space: nowrap; }
+#note { font: 1.6rem/1.2 var(--font-heading); }
 
-dl { display: grid; grid-template-columns: auto 1fr; gap: 3px 12px; }
+/* Each row wraps by itself, and a value that doesn't fit beside its label has the whole next line. */
+dl { display: grid; gap: 3px; }
+dl > div { display: flex; flex-wrap: wrap; align-content: start; column-gap: 12px; }
 dt, dd { margin: 0; font-size: 14px; font-weight: 400; }
 dt { color: var(--muted-foreground); }
-dd { text-align: right; }
+dd { flex: auto; text-align: right; }
 
 .exposure { padding: 10px 12px; border-radius: 10px; background: var(--night); }
-.exposure span { font-size: 13px; font-variant-numeric: tabular-nums; }
+.meter { display: grid; grid-template-columns: 5em 1fr; align-items: center; }
+#exposure { font-size: 13px; font-variant-numeric: tabular-nums; }
 .singing b { color: var(--gold); }
 .gauge { position: relative; height: 6px; border-radius: 3px; background: var(--line); }
 .speed { height: 100%; border-radius: 3px; background: #73829c; transition: width 0.1s linear; }

@@ -60,17 +60,20 @@ view ReedCard(place: Place, plant: Reed) {
     </div>
   </header>
   <dl>
-    <dt>"Stem"</dt>
-    <dd>"{layout.length_text(plant.length())}, {plant.joints().with_noun("joint", "joints")}"</dd>
-    <dt>"Tone"</dt>
-    <dd>{plant.seed.wall.tone_words()}</dd>
-    if tending.garden.deepest() is some(root) and root.number != plant.number {
-      <dt>"Over {names.of(root.number)}"</dt>
-      <dd>{notes.harmony(plant.pitch(), root.pitch())}</dd>
-    } else {
-      <dt>"Harmony"</dt>
-      <dd>"the deepest in the bed"</dd>
-    }
+    <div>
+      <dt>"Stem"</dt>
+      <dd>"{layout.length_text(plant.length())}, {plant.joints().with_noun("joint", "joints")}"</dd>
+    </div>
+    <div><dt>"Tone"</dt><dd>{plant.seed.wall.tone_words()}</dd></div>
+    <div class="two-lines">
+      if tending.garden.deepest() is some(root) and root.number != plant.number {
+        <dt>"Over {names.of(root.number)}"</dt>
+        <dd>{notes.harmony(plant.pitch(), root.pitch())}</dd>
+      } else {
+        <dt>"Harmony"</dt>
+        <dd>"the deepest in the bed"</dd>
+      }
+    </div>
   </dl>
   <Exposure place={place} plant={plant}/>
   if tending.is_visiting { <Keepsake plant={plant}/> } else { <Tasks place={place} plant={plant}/> }
@@ -108,19 +111,17 @@ view Exposure(place: Place, plant: Reed) {
   live is_singing = weather.tones.any(tone => tone.place == place)
 
   <section class="exposure" class.singing={@is_singing}>
-    <div class="spread">
+    <div class="meter">
       <b>
         if @is_singing { "Singing" } else { "Silent" }
       </b>
-      <span id="exposure">
-        "gets {wind.speed_text(@speed)}, needs over {wind.speed_text(@threshold)}"
-      </span>
+      <div class="gauge" aria-hidden="true">
+        <div class="speed" style.width="{min(@speed, 100)}%"></div>
+        <div class="threshold" style.left="{@threshold}%"></div>
+      </div>
     </div>
-    <div class="gauge" aria-hidden="true">
-      <div class="speed" style.width="{min(@speed, 100)}%"></div>
-      <div class="threshold" style.left="{@threshold}%"></div>
-    </div>
-    <p id="shelter" class="hint">{shelter_text(place)}</p>
+    <p id="exposure">"gets {wind.speed_text(@speed)}, needs over {wind.speed_text(@threshold)}"</p>
+    <p id="shelter" class="hint two-lines">{shelter_text(place)}</p>
     <label>
       <input
         type="checkbox"

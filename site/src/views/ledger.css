@@ -1,6 +1,10 @@
 .ledger { margin-top: 12px; padding: 16px 20px; border-radius: 14px; background: var(--panel); }
 p { margin: 2px 0 10px; }
 
+/* What a trim or the wind changes has one width, so that nothing wraps anew. If the page got shorter
+   while it was scrolled to its foot, the reed's panel would move. */
+.strength, .note, .length { display: inline-block; width: 4.9em; white-space: nowrap; }
+
 .winds { display: inline-grid; grid-template-columns: repeat(8, 28px); gap: 3px; vertical-align: middle; }
 .winds span { display: grid; height: 22px; border-radius: 5px; background: var(--night); }
 .winds .blowing { outline: 1px solid #f0c87899; }

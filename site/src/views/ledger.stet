@@ -91,15 +91,16 @@ pub view Ledger() {
   <section class="ledger">
     <h2>"The eight chords"</h2>
     <p class="hint">
-      "Read down a wind's column to see its chord, at a steady {wind.speed_text(weather.strength)}."
+      "Read down a wind's column to see its chord, at a steady "
+      <span class="strength">"{wind.speed_text(weather.strength)}."</span>
     </p>
     <data_table.Table table={@table} label="Reeds" cards={false} empty="Nothing has sprouted yet.">
       view cell(entry, field) {
         match field {
           "name" => <button class="link" on.click={show(entry.place)}>{entry.name}</button>
-          "pitch" => "{notes.name(entry.pitch)}"
+          "pitch" => <span class="note">{notes.name(entry.pitch)}</span>
           "winds" => <Winds entry={entry} singing={@singing}/>
-          "length" => "{layout.length_text(entry.length)}"
+          "length" => <span class="length">{layout.length_text(entry.length)}</span>
           else => "{@table.cell_text(entry, field)}"
         }
       }
