@@ -46,6 +46,21 @@ const helpers = `
   window.press = name => control(name).click();
   window.boxOf = name => control(name).getBoundingClientRect().toJSON();
   window.texts = selector => [...document.querySelectorAll(selector)].map(found => found.innerText);
+  window.middleOf = name => {
+    const { x, y, width, height } = boxOf(name);
+    return { x: x + width / 2, y: y + height / 2 };
+  };
+  window.isInFullView = name => {
+    if (!control(name)) return false;
+    const { left, right, top, bottom } = boxOf(name);
+    for (let x = left + 8; x < right - 8; x += 20) {
+      for (const y of [top + 1, (top + bottom) / 2, bottom - 1]) {
+        if (!control(name).contains(document.elementFromPoint(x, y))) return false;
+      }
+    }
+    return true;
+  };
+  window.scrolled = () => [scrollY, document.querySelector("aside").scrollTop];
   window.setWind = speed => {
     const slider = document.querySelector("[aria-label='Wind strength']");
     slider.value = speed;
@@ -128,6 +143,8 @@ export async function withPage(prelude, use) {
     await waitFor(true, () => run(`document.querySelector(".stalk") !== null`));
   }
 
+  const savedGarden = () => run(`localStorage.getItem("${gardenKey}")`);
+
   async function click({ x, y }) {
     for (const type of ["mousePressed", "mouseReleased"]) {
       await send("Input.dispatchMouseEvent", { type, x, y, button: "left", clickCount: 1 });
@@ -139,9 +156,15 @@ export async function withPage(prelude, use) {
     await send("Input.dispatchTouchEvent", { type: "touchEnd", touchPoints: [] });
   }
 
+  async function pressEnter() {
+    for (const type of ["keyDown", "keyUp"]) {
+      await send("Input.dispatchKeyEvent", { type, key: "Enter", code: "Enter", windowsVirtualKeyCode: 13, text: "\r" });
+    }
+  }
+
   try {
     await open();
-    await use(run, { crash, behindAnotherTab, showOnPhone, showInWindow, openGarden, click, tap });
+    await use(run, { crash, behindAnotherTab, showOnPhone, showInWindow, openGarden, savedGarden, click, tap, pressEnter });
   } finally {
     browser.send("Browser.close", {});
     await browser.exited;
