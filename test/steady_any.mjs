@@ -5,20 +5,12 @@
 import assert from "node:assert/strict";
 import { withPage } from "./support/browser.mjs";
 import { garden, reed } from "./support/gardens.mjs";
+import { between, oneOf } from "./support/luck.mjs";
 
 const beds = Number(process.env.BEDS ?? 16);
 
 // Each device has its own fonts, and few are as wide as these.
 const wideFonts = "--font-sans: DejaVu Sans, Verdana; --font-heading: DejaVu Serif, Georgia";
-
-// The same on every run.
-let luck = 1;
-function between(low, high) {
-  luck = luck * 48271 % 2147483647;
-  return low + luck % (high - low + 1);
-}
-
-const oneOf = (...choices) => choices[between(0, choices.length - 1)];
 
 // The number of the reed that's called "Comfrey 2" in round 1, and so on. No name is wider.
 const comfrey = round => JSON.rawJSON(String(23n + 30n * BigInt(round)));
