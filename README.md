@@ -39,6 +39,9 @@ dries,** since drying shrinks the stem and raises its note.
   make, so no day passes while any reed is ready. **Next week** stops on that morning, and a line
   beside the day buttons names the reed. Drifting waits with its switch on, and goes on a full three
   seconds after no reed is ready.
+- **The line.** Pressing it chooses the reed, opens **Tend** and brings all of **Pinch the tip** into
+  view, with nothing covering it. If that's already in full view, nothing scrolls, and nor does
+  anything when a reed becomes ready. The line changes nothing in the garden, even pressed twice.
 - **Ending.** An aim ends when you pinch the reed, even early, drop the aim or cut the reed down. It
   also ends if the reed stops growing by itself at its aim, and then no day waits.
 
@@ -160,6 +163,8 @@ button asks for what it says, is only tested.
 - **That no trim and no wind moves a control.** test/steady.mjs presses again and again in one
   place. test/steady_any.mjs draws reeds, names, fonts, screens and scroll positions, and also looks
   for words that are cut off or overlap. Both use Chromium, with text at its usual size.
+- **That a ready reed's line shows "Pinch the tip" and changes nothing.** test/ready.mjs presses it
+  by finger, mouse and key, and test/ready_any.mjs draws screens from 320 px each way.
 - **That a wind's column in "The eight chords" has just the notes that sound** in that steady wind,
   with every reed heard. A page test compares each column with the chord, in beds of up to 80 notes.
 - **That the garden outlasts a crash.** test/crash.mjs kills Chromium a few seconds after a pinch.
@@ -224,8 +229,9 @@ down, and is done where it's written.
   all Es, even those below it, and a reed's own note is one of its octaves.
 - What to tune to and the interval stay chosen from one reed to the next, until a reload. Where that
   reed can't be tuned to, the fork stands in.
-- Pressing a ready reed's line chooses it and opens **Tend**, but doesn't pinch it. If the lines
-  need more than about five rows, they scroll.
+- If the ready reeds' lines need more than about five rows, they scroll. On a tablet they stay at the
+  top of the screen with the day buttons, so that a second tap can't land on the reed's controls. On
+  a wide, short phone the picture slides up if it would leave no room for **Pinch the tip**.
 - If several things stand in a trim's way, the sentence gives the first of these: the reed's length,
   a hole, a pinched reed's joints.
 - If another tab has just changed or replaced the reed, and this one doesn't show that yet, a press

@@ -5,6 +5,7 @@ import assert from "node:assert/strict";
 import { test } from "node:test";
 import { setTimeout as sleep } from "node:timers/promises";
 import { withPage } from "./support/browser.mjs";
+import { flute, garden, reed } from "./support/gardens.mjs";
 
 await withPage("", async (run, { showOnPhone, showInWindow, openGarden, savedGarden, click, tap, pressEnter }) => {
   const isPinchInView = () => run(`isInFullView("Pinch the tip")`);
@@ -33,6 +34,16 @@ await withPage("", async (run, { showOnPhone, showInWindow, openGarden, savedGar
         assert.deepEqual(await run(`texts("aside h2")`), ["Sorrel"]);
         assert.equal(await savedGarden(), waiting);
         if (isWindow) assert.deepEqual(await run("scrolled()"), [0, 0]);
+      }
+    });
+
+    await test(`a reed's becoming ready scrolls nothing at ${width} × ${height}`, async () => {
+      for (const top of [0, 150]) {
+        await openGarden(garden({ 16: reed(9, flute, 305, { age: 6, is_pinched: false, aimed_length: 346 }) }));
+        await run(`scrollTo(0, ${top}), press("Next day")`);
+        await sleep(200);
+        assert.deepEqual(await run(`texts(".ready-reeds button")`), ["Sorrel is ready to pinch."]);
+        assert.deepEqual(await run("scrolled()"), [top, 0]);
       }
     });
   }

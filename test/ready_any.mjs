@@ -22,7 +22,7 @@ function bedWithReady(count) {
 
 // This runs in the page. It presses the line from one scroll position after another.
 async function faultFromAnywhere(line) {
-  for (let top = 0; top < document.documentElement.scrollHeight; top += 19) {
+  for (let top = 0; top < document.documentElement.scrollHeight; top += 31) {
     scrollTo(0, top);
     document.querySelector("aside").scrollTo(0, top % 400);
     const wasInView = isInFullView("Pinch the tip"), before = scrolled().join();

@@ -54,7 +54,7 @@ const helpers = `
     if (!control(name)) return false;
     const { left, right, top, bottom } = boxOf(name);
     for (let x = left + 8; x < right - 8; x += 20) {
-      for (const y of [top + 1, (top + bottom) / 2, bottom - 1]) {
+      for (const y of [top, (top + bottom) / 2, bottom - 1]) {
         if (!control(name).contains(document.elementFromPoint(x, y))) return false;
       }
     }

@@ -13,7 +13,7 @@ pub view Calendar() {
   <div class="calendar" role="group" aria-label="Time">
     <div class="ready-reeds" aria-live="polite">
       for (place, plant) in tending.garden.ready_reeds() key place {
-        <button class="link" on.click={inspector.open_tend(place)}>
+        <button class="link" on.click={inspector.go_to_pinch(place)}>
           "{names.of(plant.number)} is ready to pinch."
         </button>
       }

@@ -23,9 +23,10 @@ table Task | label: Str {
 // This stays as it is from one reed to the next.
 var chosen_task = Task.tend
 
-pub fn open_tend(place: Place) {
+pub fn go_to_pinch(place: Place) {
   tending.select(place)
   @chosen_task = :tend
+  care.show_pinch()
 }
 
 pub view Inspector() {
