@@ -3,29 +3,14 @@
 // screen reach the speakers, and that the other reeds' don't.
 import { setTimeout as sleep } from "node:timers/promises";
 import { waitFor, withPage } from "./support/browser.mjs";
-
-// Whatever the page connects to the speakers also goes to an analyser.
-const tap = `
-  const connect = AudioNode.prototype.connect;
-  AudioNode.prototype.connect = function (target) {
-    window.analyser = new AnalyserNode(this.context, { fftSize: 32768, smoothingTimeConstant: 0 });
-    connect.call(this, analyser);
-    return connect.call(this, target);
-  };
-  window.decibelsAt = hertz => {
-    if (!window.analyser) return -200;
-    const bins = new Float32Array(analyser.frequencyBinCount);
-    analyser.getFloatFrequencyData(bins);
-    return Math.max(bins[Math.round(hertz * analyser.fftSize / analyser.context.sampleRate)], -200);
-  };
-`;
+import { ear } from "./support/ear.mjs";
 
 // These reeds of the first garden are at 4, 6, 9, 10 and 14 times one low note. None is an
 // overtone of another, so each can be heard to come and go by itself.
 const hertzOf = { Bittern: 135.0, Heron: 202.5, Teal: 303.5, Alder: 337.6, Snipe: 472.5 };
 const audible = -56;
 
-await withPage(tap, async (run, { behindAnotherTab }) => {
+await withPage(ear, async (run, { behindAnotherTab }) => {
   async function singers() {
     const levels = await run(`[${Object.values(hertzOf)}].map(decibelsAt)`);
     return Object.keys(hertzOf).filter((_, index) => levels[index] > audible).join(" ");

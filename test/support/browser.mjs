@@ -9,9 +9,11 @@ import { setTimeout as sleep } from "node:timers/promises";
 
 const contentTypes = { ".html": "text/html", ".js": "text/javascript", ".mjs": "text/javascript" };
 
-function serve(folder) {
+// While `faults.sound` is set, it answers the requests for the sound's script.
+function serve(folder, faults) {
   return createServer((request, response) => {
     const path = new URL(request.url, "http://localhost").pathname.replace(/\/$/, "/index.html");
+    if (faults.sound && path.startsWith("/assets/audio")) return faults.sound(response);
     try {
       const body = readFileSync(join(folder, path));
       response.writeHead(200, { "content-type": contentTypes[extname(path)] ?? "text/plain" });
@@ -88,7 +90,7 @@ function launch(profile) {
 // browser and opens the page again, `behindAnotherTab`, which hides the page for a while, and the
 // other steps that are defined here.
 export async function withPage(prelude, use) {
-  const server = serve(process.env.SITE);
+  const faults = {}, server = serve(process.env.SITE, faults);
   await once(server, "listening");
   const profile = mkdtempSync(join(tmpdir(), "reeds-"));
   const address = `http://127.0.0.1:${server.address().port}/`;
@@ -164,7 +166,9 @@ export async function withPage(prelude, use) {
 
   try {
     await open();
-    await use(run, { crash, behindAnotherTab, showOnPhone, showInWindow, openGarden, savedGarden, click, tap, pressEnter });
+    await use(run, {
+      crash, behindAnotherTab, showOnPhone, showInWindow, openGarden, savedGarden, click, tap, pressEnter, faults,
+    });
   } finally {
     browser.send("Browser.close", {});
     await browser.exited;

@@ -1,0 +1,15 @@
+// Whatever the page connects to the speakers also goes to an analyser.
+export const ear = `
+  const connect = AudioNode.prototype.connect;
+  AudioNode.prototype.connect = function (target) {
+    window.analyser = new AnalyserNode(this.context, { fftSize: 32768, smoothingTimeConstant: 0 });
+    connect.call(this, analyser);
+    return connect.call(this, target);
+  };
+  window.decibelsAt = hertz => {
+    if (!window.analyser) return -200;
+    const bins = new Float32Array(analyser.frequencyBinCount);
+    analyser.getFloatFrequencyData(bins);
+    return Math.max(bins[Math.round(hertz * analyser.fftSize / analyser.context.sampleRate)], -200);
+  };
+`;
