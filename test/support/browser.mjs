@@ -9,6 +9,9 @@ import { setTimeout as sleep } from "node:timers/promises";
 
 const contentTypes = { ".html": "text/html", ".js": "text/javascript", ".mjs": "text/javascript" };
 
+// Another name for the server, which a browser doesn't trust as it does the loopback address.
+export const insecureHost = "reeds.test";
+
 // While `faults.sound` is set, it answers the requests for the sound's script.
 function serve(folder, faults) {
   return createServer((request, response) => {
@@ -75,6 +78,7 @@ const gardenKey = "stet-account/:unsent/garden";
 
 function launch(profile) {
   const flags = ["--headless", "--no-sandbox", "--mute-audio", "--remote-debugging-pipe", "--window-size=1280,900"];
+  flags.push(`--host-resolver-rules=MAP ${insecureHost} 127.0.0.1`);
   const chromium = spawn(process.env.CHROME_PATH ?? "chromium", [...flags, `--user-data-dir=${profile}`], {
     stdio: ["ignore", "ignore", "ignore", "pipe", "pipe"],
     timeout: 180_000,
@@ -145,6 +149,11 @@ export async function withPage(prelude, use) {
     await waitFor(true, () => run(`document.querySelector(".stalk") !== null`));
   }
 
+  async function openAt(host) {
+    await send("Page.navigate", { url: `http://${host}:${server.address().port}/` });
+    await waitFor(true, () => run(`document.querySelector(".stalk") !== null`));
+  }
+
   const savedGarden = () => run(`localStorage.getItem("${gardenKey}")`);
 
   async function click({ x, y }) {
@@ -167,7 +176,7 @@ export async function withPage(prelude, use) {
   try {
     await open();
     await use(run, {
-      crash, behindAnotherTab, showOnPhone, showInWindow, openGarden, savedGarden, click, tap, pressEnter, faults,
+      crash, behindAnotherTab, showOnPhone, showInWindow, openGarden, openAt, savedGarden, click, tap, pressEnter, faults,
     });
   } finally {
     browser.send("Browser.close", {});
