@@ -14,7 +14,8 @@ can hear your garden and take a seed home. The **?** button has a short guide an
     stet test --thorough --scripts      # needs Node 22.15 and Chromium
     stet release                        # writes the site to site/dist
 
-Sound needs an https address, or localhost.
+Sound needs Web Audio, and an https address or localhost. If it has those but its script doesn't
+load, the page says so, and **Listen** tries again.
 
 ## Open question for the owner
 
@@ -148,6 +149,8 @@ button asks for what it says, is only tested.
   samples for pitch, overtones, stray tones, flutter, silence and clipping, and test/hear.mjs
   listens to the built page in Chromium. They can't say whether it's beautiful, and nobody has yet
   judged it by ear.
+- **What Listen says when there's no sound.** test/soundless.mjs breaks the download, the browser
+  and the address in turn.
 - **The figures that aren't proved above.** Thresholds, joints and shrinking have tables that were
   worked out by hand, and a plain model of the figures checks the chords of crowded beds at every
   speed.

@@ -9,7 +9,8 @@ import ../sound/voicing
 import ./tending
 import ./weather
 
-pub type Status = off | listening | unavailable
+// `unavailable` is the browser's or the address's doing, and `not_loaded` the download's.
+pub type Status = off | listening | unavailable | not_loaded
 
 pub var status = Status.off
 
@@ -20,6 +21,7 @@ pub var is_solo = false
 var audio: AudioContext? = none
 
 pub live is_listening = @status == :listening
+pub live has_failed = @status is :unavailable | :not_loaded
 
 // With no reed selected, there's none to single out.
 live is_soloing = @is_solo and tending.garden.reed_at(tending.selected) is not none
@@ -38,8 +40,15 @@ fn pitches_to_hear() -> List<pipe.Pitch> {
   sounding.filter(tone => tone.place == tending.selected or not is_alone).map(tone => tone.pitch)
 }
 
+// The synthesizer runs in a worklet, which a browser allows only at a secure address.
+fn can_make_sound() -> Bool {
+  window.is_secure_context
+    and window.supports("AudioContext")
+    and window.supports("AudioWorkletNode")
+}
+
 pub fn toggle() {
-  if @audio is none and window.supports("AudioContext") { @audio = AudioContext() }
+  if @audio is none and can_make_sound() { @audio = AudioContext() }
   @status = if @audio is none { :unavailable } else if @is_listening { :off } else { :listening }
 }
 
@@ -54,7 +63,7 @@ task play {
   context = @audio else return
   rate = F64(context.sample_rate)
   var (node, synth) = await sound.keep(context, () => Synth(rate), Synth.fill, channels: 2) else {
-    @status = :unavailable
+    @status = :not_loaded
     @audio = none
     return
   }

@@ -23,7 +23,7 @@ fn suggestion() -> Str {
 pub view Suggestion() {
   live is_first_day = tending.garden.day == 0 and not tending.garden.reeds().is_empty()
 
-  if @is_first_day and speaker.status != :unavailable {
+  if @is_first_day and not speaker.has_failed {
     <p class="suggestion">{suggestion()}</p>
   }
 }

@@ -11,10 +11,12 @@ pub view ListenButton() {
         <Icon name={icons.volume_2}/>"Listen"
       }
     </button>
-    if speaker.status == :unavailable {
-      <p role="alert">
+    match speaker.status {
+      :unavailable => <p role="alert">
         "This browser won't make sound here. It needs Web Audio, on an https address."
       </p>
+      :not_loaded => <p role="alert">"The sound didn't load. Press Listen to try again."</p>
+      :off | :listening => {}
     }
   </div>
 }
