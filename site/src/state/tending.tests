@@ -1,5 +1,5 @@
 import random
-import test_tabs { BrowserTab, css, open_blank_tab, open_tab, wait }
+import test_tabs { BrowserTab, TabStorageArea, css, open_blank_tab, open_tab, wait }
 import ../helpers { open_garden, saved_garden }
 import ../rules/bed { plot_count }
 import ../rules/names
@@ -125,6 +125,22 @@ test "a reed that was growing before there were aims has none, and keeps its wat
   expect tab.texts(css("aside h2, #aim, #soil")) == ["Teal", "Water in the soil: 5 sips"]
   tab.click("Next day")
   expect tab.texts(css("aside dd"))[0] == "53.1 cm, 3 joints"
+}
+
+test "a saved garden can't be read if a reed's holes are under 40 mm apart" {
+  holes = each(
+    `{"height":200},{"height":200},{"height":200}`,
+    `{"height":200},{"height":300},{"height":239,"is_waxed":true}`,
+  )
+  crowded = earlier_save()
+    .replace(`"green_length":487,"age":14`, `"green_length":400,"age":42`)
+    .replace(`{"height":237,"is_waxed":true}`, holes)
+  tab = open_garden()
+  tab.store(each(TabStorageArea.unsent, :local), "garden", crowded)
+  tab.reload()
+  expect tab.texts(css(".alert"))
+    == ["Your saved garden couldn't be read. Tending this one will replace it."]
+  expect tab.count(css(".stalk")) == 10
 }
 
 test "an unreadable garden gives way only to a press under a warning, and its text is kept" {

@@ -104,3 +104,26 @@ test "a link that was copied before there were aims still opens" {
   expect tab.texts(css("#note")) == ["A♭4 +17¢"] and tab.has_text(css("#stage"), "Growing")
   expect tab.texts(css("aside dd"))[0].starts_with("40.0 cm")
 }
+
+// Each has one dry flute that grew to 400 mm. The first has three holes at 200 mm, and the second
+// has holes at 200 and 300, and a waxed one at 239.
+test "a link to a reed whose holes are under 40 mm apart is damaged" {
+  link = each(
+    "gd5AYWIHhwAz3WV2a0Kq1tPp7CbtowL_bjujGMgAGMgAGMgAGCoAAACCMEMzisHlaMB88oRUD5OUGsi00RhLDxg3GC0ZkAE",
+    "gd5AYWIHhwAz3WV2a0Kq1tPp7CbtowL_bjujGMgAGSwBABjvARgqAAAAgjBDM4rB5WjAfPKEVA-TlBrItNEYSw8YNxgtGZAB",
+  )
+  tab = open_tab("/#visit={link}")
+  expect tab.texts(role(:alert))
+    == ["That link is damaged or cut short, so this is your own garden."]
+  expect tab.count(css(".stalk")) == 10
+}
+
+test "a link to a reed with holes at 240 and 200 mm opens, and sounds all three notes" {
+  tab = open_garden()
+  tab.visit(
+    "/#visit=gd5AYWIHhwAz3WV2a0Kq1tPp7CbtogL_bjujGPAAGMgAGCoAAACCMEMzisHlaMB88oRUD5OUGsi00RhLDxg3GC0ZkAE"
+  )
+  tab.type("Wind strength", "100")
+  expect not tab.is_checked("Gusts") and tab.count(role(:alert)) == 0
+  expect tab.texts(css(".chord li")) == ["A4 −41¢", "F5 +4¢", "A♭5 +4¢"]
+}
