@@ -1,3 +1,4 @@
+import ./helpers
 import ./reed { Seed }
 import ./starter
 
@@ -12,6 +13,11 @@ test "any reeds read back, without their aims" (reeds: List<(Place, Reed)>) {
   var unaimed = garden.reeds()
   for edit entry in unaimed { entry.1.drop_aim() }
   expect read(write(garden))?.reeds() == unaimed
+}
+
+test "any garden that was grown reads back, with all its holes" (luck: u8) {
+  grown = helpers.thicket(luck)
+  expect read(write(grown))?.reeds() == grown.reeds()
 }
 
 test "an aim leaves no trace in a link" {

@@ -131,6 +131,13 @@ pub proof fn drying_never_lowers(before: Reed, after: Reed) {
   claim after.pitch() >= before.pitch()
 }
 
+// However a reed came to be, whether it was grown, saved or linked, it has no two holes within
+// README.md's 40 mm.
+pub proof fn holes_are_apart(plant: Reed, one: Size, other: Size) {
+  require one < plant.holes.size and other < plant.holes.size and one != other
+  claim (plant.holes[one].height - plant.holes[other].height).abs() >= 40
+}
+
 // The length and the age are for planting a garden that's already under way.
 pub fn Reed.new(number: Size, seed: Seed, length: Length = sprout_length, age: Age = 0) -> Reed {
   Reed { number, seed, green_length: length, age }

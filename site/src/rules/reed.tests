@@ -118,6 +118,17 @@ test "a saved reed can't have a hole above its tip" {
   expect json.try_decode<Reed>(saved.replace("300", "700")) is none
 }
 
+test "a saved reed is read just when beetles could have made its holes, in any order" {
+  heights = [each(200, 300), each(160, 161, 200, 239, 240), each(120, 199, 200, 261, 279, 280, 340)]
+  var grown = flute(400)
+  for height in heights { grown.bore_hole(height) }
+
+  is_waxed = each(false, true)
+  holes = heights.map(height => "\{\"height\":{height},\"is_waxed\":{is_waxed}}").join(",")
+  saved = json.encode(flute(400, age: dry_age)).replace(`"holes":[]`, "\"holes\":[{holes}]")
+  expect json.try_decode<Reed>(saved)?.holes.size == if grown.holes.size == 3 { 3 } else { none }
+}
+
 // From 305 mm, nine sips make 346, 18 make 392, 23 make 422, 27 make 446 and 28 make 452.
 fn aimed_flute(age: Age = 6) -> Reed {
   var plant = flute(305, age: age)
