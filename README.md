@@ -89,6 +89,9 @@ button asks for what it says, is only tested.
 - **A hole never closes, or moves along its stem,** though it sinks as the stem dries. Only you put
   wax on or take it off. A night adds at most one hole to a reed, and none to one that's already
   dry.
+- **No reed has two holes under 40 mm apart on its green stem,** waxed or not, whether it was grown,
+  saved or linked. A link with such a reed is called damaged, and a saved garden with one can't be
+  read. That warning, and that every grown garden still opens, is only tested.
 - **Tall plants shelter short ones.** A reed gets less than the whole wind just when a taller one
   stands straight upwind, and then gets what the figures give.
 - **A night lengthens every growing reed by what it drinks,** and no other. More sips make it

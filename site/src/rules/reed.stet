@@ -25,6 +25,9 @@ pub const lowest_hole = 120
 // Every hole is at least this far below the tip.
 pub const tip_margin = 40
 
+// Any two holes are at least this far apart, waxed or not.
+const hole_spacing = 40
+
 pub type Length = Int where sprout_length <= it <= max_length
 pub type Age = Int where 0 <= it <= dry_age
 pub type Water = Int where 0 <= it <= max_water
@@ -69,6 +72,12 @@ pub type Reed {
 }
   claim @holes.size <= max_holes
   claim every hole in @holes { lowest_hole <= hole.height <= @green_length - tip_margin }
+  // allow(slow-guard): a reader has already refused more than three holes.
+  claim every later in 0..@holes.size {
+    every earlier in 0..later {
+      (@holes[earlier].height - @holes[later].height).abs() >= hole_spacing
+    }
+  }
   // Only a growing reed has an aim. It can get there in the time that's left, and its soil is
   // empty.
   claim if @aimed_length is some(aimed) {
@@ -458,7 +467,7 @@ pub fn Reed.bore_hole(edit self, height: Int) {
 
   if @age == dry_age or @holes.size == max_holes { return }
   if not (lowest_hole <= height <= @green_length - tip_margin) { return }
-  if @holes.any(hole => (hole.height - height).abs() < tip_margin) { return }
+  if @holes.any(hole => (hole.height - height).abs() < hole_spacing) { return }
   @holes.push(Hole { height })
 }
 
