@@ -7,7 +7,8 @@ have been tried mostly in Chromium.
 Press **Listen**, and turn the wind to hear another chord. Choose a plot to sow it, or a reed to
 water it, aim it at a note, pinch its tip, cross it with a neighbor or trim it once it's dry. Then
 go on a day or a week, or let the days drift by. The share button copies a link at which a friend
-can hear your garden and take a seed home. The **?** button has a short guide and the keys.
+can hear your garden and take a seed home. The **?** button has a short guide and the keys. The
+letter shortcuts need a Latin keyboard layout.
 
     stet run --watch                    # serves it at http://127.0.0.1:8080
     stet prove --thorough
@@ -16,13 +17,6 @@ can hear your garden and take a seed home. The **?** button has a short guide an
 
 Sound needs Web Audio, and an https address or localhost. If it has those but its script doesn't
 load, the page says so, and **Listen** tries again.
-
-## Open question for the owner
-
-**May a trim take a joint off a pinched reed?** By the figures for trimming it could, but SPEC.md
-says that pinching permanently fixes a reed's number of joints, and nothing has lifted that rule. So
-just those trims are refused, and the page says why. A pinched reed that ends just above a joint can
-therefore be trimmed only a little, or not at all. One that was never pinched can lose joints.
 
 ## Aiming a reed
 
@@ -60,8 +54,9 @@ give. **A trim only raises a note,** and can't be undone.
   and all the figures below follow from that. It stays dry and never grows. Its holes keep their
   heights, notes and wax, and aims that were tuned to it stay as they are.
 - **Limits.** That green stem has to be at least 160 mm, and end at least 40 mm above each hole,
-  waxed or not. A pinched reed also has to keep all its joints. A trim that can't be made is never
-  made in part: its button is off, and a sentence beside it says why.
+  waxed or not. A pinched reed also has to keep all its joints, so one that ends just above a joint
+  can be trimmed only a little, or not at all. One that was never pinched can lose joints. A trim
+  that can't be made is never made in part: its button is off, and a sentence beside it says why.
 - **The buttons stay where they are.** No trim moves either of them on the screen, and no change in
   the wind moves any control in the chosen reed's panel, for any reed and name, from 320 px wide up.
 
