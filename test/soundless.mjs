@@ -21,7 +21,7 @@ const dropWorklets = `
   delete window.AudioWorklet, delete window.AudioWorkletNode, delete BaseAudioContext.prototype.audioWorklet
 `;
 
-await withPage(ear, async (run, { openGarden, openAt, faults }) => {
+await withPage(ear, async (run, { openGarden, faults }) => {
   async function expectRefusal(sentence) {
     await run(`press("Listen")`);
     await waitFor(1, () => run(`texts(".listen [role=alert]").length`));
@@ -50,7 +50,7 @@ await withPage(ear, async (run, { openGarden, openAt, faults }) => {
   for (const [lack, open] of Object.entries({
     "a browser without Web Audio": () => openGarden().then(() => run("delete window.AudioContext")),
     "a browser without audio worklets": () => openGarden().then(() => run(dropWorklets)),
-    "an address that isn't secure": () => openAt(insecureHost),
+    "an address that isn't secure": () => openGarden(null, { host: insecureHost }),
   })) {
     await test(`${lack} is blamed, whether or not the server is well`, async () => {
       for (faults.sound of [failures["a 503"], null]) {

@@ -39,6 +39,7 @@ function connect(chromium) {
 
   return (method, params, sessionId) => new Promise((resolve, reject) => {
     waiting.set(++lastId, ({ result, error }) => error ? reject(new Error(error.message)) : resolve(result));
+    setTimeout(() => reject(new Error(`no answer to ${method} ${JSON.stringify(params)}`)), 60_000).unref();
     chromium.stdio[3].write(JSON.stringify({ id: lastId, method, params, sessionId }) + "\0");
   });
 }
@@ -97,7 +98,7 @@ export async function withPage(prelude, use) {
   const faults = {}, server = serve(process.env.SITE, faults);
   await once(server, "listening");
   const profile = mkdtempSync(join(tmpdir(), "reeds-"));
-  const address = `http://127.0.0.1:${server.address().port}/`;
+  const originAt = host => `http://${host}:${server.address().port}`;
   let browser, sessionId;
   const send = (method, params) => browser.send(method, params, sessionId);
 
@@ -107,7 +108,13 @@ export async function withPage(prelude, use) {
     ({ sessionId } = await browser.send("Target.attachToTarget", { targetId, flatten: true }));
     await browser.send("Page.enable", {}, sessionId);
     await browser.send("Page.addScriptToEvaluateOnNewDocument", { source: helpers + prelude }, sessionId);
-    await browser.send("Page.navigate", { url: address }, sessionId);
+    await load(`${originAt("127.0.0.1")}/`);
+  }
+
+  // Chromium may never answer a navigation that starts before the last has finished.
+  async function load(url) {
+    await send("Page.navigate", { url });
+    await waitFor(`${url} complete`, () => run("`${location.href} ${document.readyState}`"));
   }
 
   async function run(expression) {
@@ -141,16 +148,12 @@ export async function withPage(prelude, use) {
   const showInWindow = (width, height) => showOn(width, height, false);
 
   // Loads the page afresh with this text as its saved garden, or as a newcomer finds it.
-  async function openGarden(saved) {
-    await send("Page.navigate", { url: `${address}icon.svg` });
-    await send("Storage.clearDataForOrigin", { origin: new URL(address).origin, storageTypes: "all" });
+  async function openGarden(saved, { host = "127.0.0.1" } = {}) {
+    const origin = originAt(host);
+    await load(`${origin}/icon.svg`);
+    await send("Storage.clearDataForOrigin", { origin, storageTypes: "all" });
     if (saved) await run(`localStorage.setItem("${gardenKey}", ${JSON.stringify(saved)})`);
-    await send("Page.navigate", { url: address });
-    await waitFor(true, () => run(`document.querySelector(".stalk") !== null`));
-  }
-
-  async function openAt(host) {
-    await send("Page.navigate", { url: `http://${host}:${server.address().port}/` });
+    await load(`${origin}/`);
     await waitFor(true, () => run(`document.querySelector(".stalk") !== null`));
   }
 
@@ -176,7 +179,7 @@ export async function withPage(prelude, use) {
   try {
     await open();
     await use(run, {
-      crash, behindAnotherTab, showOnPhone, showInWindow, openGarden, openAt, savedGarden, click, tap, pressEnter, faults,
+      crash, behindAnotherTab, showOnPhone, showInWindow, openGarden, savedGarden, click, tap, pressEnter, faults,
     });
   } finally {
     browser.send("Browser.close", {});
