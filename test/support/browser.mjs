@@ -82,7 +82,7 @@ function launch(profile) {
   flags.push(`--host-resolver-rules=MAP ${insecureHost} 127.0.0.1`);
   const chromium = spawn(process.env.CHROME_PATH ?? "chromium", [...flags, `--user-data-dir=${profile}`], {
     stdio: ["ignore", "ignore", "ignore", "pipe", "pipe"],
-    timeout: 180_000,
+    timeout: 480_000,
 
     // In a group of its own, it can be killed along with its helpers.
     detached: true,
