@@ -34,9 +34,9 @@ dries,** since drying shrinks the stem and raises its note.
   make, so no day passes while any reed is ready. **Next week** stops on that morning, and a line
   beside the day buttons names the reed. Drifting waits with its switch on, and goes on a full three
   seconds after no reed is ready.
-- **The line.** Pressing it chooses the reed, opens **Tend** and brings all of **Pinch the tip** into
-  view, with nothing covering it. If that's already in full view, nothing scrolls, and nor does
-  anything when a reed becomes ready. The line changes nothing in the garden, even pressed twice.
+- **The line.** Pressing it chooses the reed, opens **Tend** and brings all of **Pinch the tip**
+  into view, with nothing covering it. If that's already in full view, nothing scrolls. The line
+  changes nothing in the garden, even pressed twice, and a reed's becoming ready scrolls nothing.
 - **Ending.** An aim ends when you pinch the reed, even early, drop the aim or cut the reed down. It
   also ends if the reed stops growing by itself at its aim, and then no day waits.
 
@@ -86,7 +86,7 @@ button asks for what it says, is only tested.
   dry.
 - **No reed has two holes under 40 mm apart on its green stem,** waxed or not, whether it was grown,
   saved or linked. A link with such a reed is called damaged, and a saved garden with one can't be
-  read. That warning, and that every grown garden still opens, is only tested.
+  read. Those warnings, and that every grown garden still opens, are only tested.
 - **Tall plants shelter short ones.** A reed gets less than the whole wind just when a taller one
   stands straight upwind, and then gets what the figures give.
 - **A night lengthens every growing reed by what it drinks,** and no other. More sips make it
@@ -230,8 +230,8 @@ down, and is done where it's written.
   all Es, even those below it, and a reed's own note is one of its octaves.
 - What to tune to and the interval stay chosen from one reed to the next, until a reload. Where that
   reed can't be tuned to, the fork stands in.
-- If the ready reeds' lines need more than about five rows, they scroll. On a tablet they stay at the
-  top of the screen with the day buttons, so that a second tap can't land on the reed's controls. On
+- If the ready reeds' lines need more than about five rows, they scroll. On a tablet they stay at
+  the top of the screen with the day buttons, so a second tap can't land on the reed's controls. On
   a wide, short phone the picture slides up if it would leave no room for **Pinch the tip**.
 - If several things stand in a trim's way, the sentence gives the first of these: the reed's length,
   a hole, a pinched reed's joints.
