@@ -1,7 +1,7 @@
 import test_tabs { css, wait }
 import ./helpers { open_garden, sung_notes }
 import ./rules/garden { Garden }
-import ./rules/reed { Reed, Seed }
+import ./rules/samples
 
 with test_tabs
 
@@ -12,7 +12,7 @@ test "a newcomer finds ten reeds, seven of them singing in the west wind" {
 }
 
 test "a reed is drawn with its joints, its holes and its pinch" {
-  var plant = Reed(0, Seed.wild(:flute), length: 1000)
+  var plant = samples.flute(1000)
   plant.bore_hole(250)
   plant.pinch()
   tab = open_garden(Garden([(3, plant)]))

@@ -1,7 +1,7 @@
 import json
 import test_tabs { BrowserTab, css, open_tab }
 import ./rules/garden { Garden }
-import ./rules/helpers as rules_helpers
+import ./rules/samples
 import ./rules/reed { Age }
 
 // Opens the page with this garden saved, or with a newcomer's. The gusts are turned off, which
@@ -24,7 +24,7 @@ pub fn sung_notes(tab: BrowserTab) -> List<Text> { tab.texts(css(".song text")) 
 
 // Two marsh flutes side by side. Bittern, on the west, sounds F3 −31¢ and has a threshold of
 // 4.2 m/s. Heron sounds F4 −31¢ and has one of 3.4 m/s.
-pub fn pair(age: Age = 0) -> Garden { rules_helpers.flutes([(15, 987), (16, 487)], age: age) }
+pub fn pair(age: Age = 0) -> Garden { samples.flutes([(15, 987), (16, 487)], age: age) }
 
 // Chooses what to tune the chosen reed to and the interval, and gives the offers.
 pub fn offers_for(tab: BrowserTab, root: Str, interval: Str) -> List<Text> {

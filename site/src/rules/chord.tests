@@ -1,5 +1,9 @@
-import ./helpers { flutes, singers, thicket }
-import ./reed { Seed }
+import ./samples { flute, flutes, thicket }
+
+// The places of the reeds that sound.
+pub fn singers(sounding: [Tone]) -> List<Place> {
+  sounding.filter(tone => tone.hole is none).map(tone => tone.place)
+}
 
 fn west(speed: wind.Speed) -> Wind { Wind { from: :west, speed } }
 
@@ -20,7 +24,7 @@ test "opposite winds play different chords, until a gale reaches the sheltered r
 }
 
 test "a hole speaks in a stronger wind, unless it's waxed" {
-  var plant = Reed(0, Seed.wild(:flute), length: long_flute)
+  var plant = flute(long_flute)
   plant.bore_hole(487)
   var garden = Garden([(0, plant)])
   expect tones(garden, west(60)).map(tone => tone.pitch) == [171_500]
@@ -30,7 +34,7 @@ test "a hole speaks in a stronger wind, unless it's waxed" {
 }
 
 test "at every speed, the stem and each open hole sound once or not at all" {
-  var plant = Reed(0, Seed.wild(:flute), length: long_flute)
+  var plant = flute(long_flute)
   for height in [487, 237, 687] { plant.bore_hole(height) }
   plant.set_wax(each(0..3), true)
   open = plant.holes.map(hole => not hole.is_waxed)

@@ -1,5 +1,5 @@
 import json
-import ./helpers { flutes, shaped }
+import ./samples { flutes, shaped }
 
 test "a sown seed sprouts overnight, with the next number" {
   var garden = flutes([(0, 400), (1, 400)])
@@ -148,7 +148,7 @@ test "a reed isn't trimmed if it has been trimmed, replaced or cut since it was 
 
 type Corner = Int where 0 <= it <= 1
 
-type Chore =
+type Step =
   | sow(Corner, Wild)
   | pour(Corner, Water)
   | aim(Corner, sips: u8)
@@ -158,10 +158,10 @@ type Chore =
   | clear(Corner)
   | nights(reed.Age)
 
-test "whatever is done to a garden, it can be saved and read back" (chores: List<Chore>) {
+test "whatever is done to a garden, it can be saved and read back" (steps: List<Step>) {
   var garden = flutes([(0, 400)])
-  for luck, chore in chores {
-    match chore {
+  for luck, step in steps {
+    match step {
       :sow(place, kind) => garden.sow_wild(place, kind)
       :pour(place, sips) => garden.pour(place, sips)
       :aim(place, sips) => if garden.reed_at(place) is some(plant) {

@@ -1,4 +1,4 @@
-import ./helpers
+import ./samples { flute, thicket }
 import ./reed { Seed }
 import ./starter
 
@@ -16,12 +16,12 @@ test "any reeds read back, without their aims" (reeds: List<(Place, Reed)>) {
 }
 
 test "any garden that was grown reads back, with all its holes" (luck: u8) {
-  grown = helpers.thicket(luck)
+  grown = thicket(luck)
   expect read(write(grown))?.reeds() == grown.reeds()
 }
 
 test "an aim leaves no trace in a link" {
-  var plant = Reed(0, Seed.wild(:flute), length: 305)
+  var plant = flute(305)
   unaimed = write(Garden([(16, plant)]))
   plant.set_aim(422)
   expect plant.is_aimed() and write(Garden([(16, plant)])) == unaimed
@@ -39,7 +39,7 @@ test "a reed may have the largest number there is" {
 
 // A link that has been sent can't be sent again, and a round trip wouldn't notice a new format.
 test "a link that the page has already given out still reads" {
-  var plant = Reed(3, Seed.wild(:flute), length: 487, age: 14)
+  var plant = flute(487, number: 3, age: 14)
   plant.bore_hole(237)
   plant.set_wax(0, true)
   plant.pinch()

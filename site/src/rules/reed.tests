@@ -1,10 +1,5 @@
 import json
-import ./helpers { dry_holed_flute, dry_pinched_flute, shaped, thicket }
-
-// Its bore is 23 mm wide, and its joints are 137 mm apart.
-fn flute(length: Length, age: Age = 0) -> Reed {
-  Reed(0, Seed.wild(:flute), length: length, age: age)
-}
+import ./samples { dry_holed_flute, dry_pinched_flute, flute, shaped, thicket }
 
 test "the dew alone adds one sip's growth, and water adds more" {
   var reed = flute(640)

@@ -1,5 +1,4 @@
-import ./chord
-import ./helpers { singers }
+import ./chord { singers }
 import ./notes
 import ./wind { Direction, Wind }
 

@@ -1,5 +1,5 @@
 import random
-import ./helpers { flutes, shaped }
+import ./samples { flutes, shaped }
 
 test "a reed can be tuned to another that has stopped growing or has an aim, at its dry note" {
   var garden = flutes([(0, 305), (1, 305), (2, 305), (3, 487), (4, 1400)])

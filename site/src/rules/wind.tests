@@ -1,4 +1,4 @@
-import ./helpers { flutes, shaped }
+import ./samples { flutes, shaped }
 import ./wall
 
 // The places round plot 7, clockwise from the north.

@@ -1,4 +1,4 @@
-import ../rules/helpers { thicket }
+import ../rules/samples { thicket }
 import ../rules/wind { Wind }
 
 // The claims say nothing of loudness, and a note that had none wouldn't be heard.

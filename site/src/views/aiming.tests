@@ -1,6 +1,6 @@
 import test_tabs { BrowserTab, css }
 import ../helpers { aim_sorrel, offers_for, open_garden, saved_garden }
-import ../rules/helpers as rules_helpers
+import ../rules/samples
 import ../rules/starter
 
 with test_tabs
@@ -64,7 +64,7 @@ test "a reed that stops growing by itself at its aim holds up no day" {
 }
 
 test "the root stays chosen for the next reed, and the fork stands in where it can't be had" {
-  var garden = rules_helpers.flutes([(15, 305), (16, 305), (17, 305)])
+  var garden = samples.flutes([(15, 305), (16, 305), (17, 305)])
   garden.set_aim(15, 422)
   tab = open_garden(garden)
   expect roots(tab) == ["The tuning fork", "Bittern"]

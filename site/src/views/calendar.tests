@@ -1,8 +1,8 @@
 import test_tabs { BrowserTab, TabStorageArea, css, open_tab, wait }
-import ../helpers { aim_sorrel, offers_for, open_garden, pair, saved_garden, sung_notes }
+import ../helpers { aim_sorrel, offers_for, open_garden, pair, saved_garden }
 import ../rules/bed
 import ../rules/garden { Garden }
-import ../rules/helpers as rules_helpers
+import ../rules/samples
 
 with test_tabs
 
@@ -198,7 +198,7 @@ test "an aim outlasts the reed that it was tuned to, and ends with an early pinc
 }
 
 test "each ready reed has its line, and the days wait for the last of them" {
-  tab = open_garden(rules_helpers.ready_flutes(2))
+  tab = open_garden(samples.ready_flutes(2))
   expect date_and_lines(tab)
     == ["Week 1, day 1", "Egret 2 is ready to pinch.", "Tansy 2 is ready to pinch."]
   for step in ["Tansy 2 is ready to pinch.", "Pinch the tip"] { tab.click(step) }
@@ -222,7 +222,7 @@ test "a ready reed's line opens Tend, whichever reed was chosen, and leaves the 
 
 test "the lines are on the screen beside the day buttons, even for a whole bed on a phone" {
   set_time_limit(120s)
-  tab = open_garden(rules_helpers.ready_flutes(each(1, 20)))
+  tab = open_garden(samples.ready_flutes(each(1, 20)))
   for width in [350, 390, 820, 1100, 1280] {
     tab.resize(width, 800)
     tab.scroll_by(css("html"), 0, -2000)

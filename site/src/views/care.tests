@@ -3,7 +3,7 @@ import random
 import test_tabs { css }
 import ../helpers { open_garden, pair, saved_garden, sung_notes }
 import ../rules/garden { Garden }
-import ../rules/helpers as rules_helpers
+import ../rules/samples
 import ../rules/reed { Seed }
 import ../rules/wall { Wild }
 
@@ -50,7 +50,7 @@ test "a pinched reed keeps its joints through a reload and the whole season" {
 }
 
 test "wax silences a hole, and peels off again" {
-  var plant = Reed(0, Seed.wild(:flute), length: 487)
+  var plant = samples.flute(487)
   plant.bore_hole(237)
   tab = open_garden(Garden([(16, plant)]))
   expect tab.texts(css("aside .hole b")) == ["F5 −31¢"]
@@ -69,7 +69,7 @@ test "water isn't forecast past the reed's last night of growth" {
 }
 
 test "a forecast's interval is over the reed that will be the deepest by then" {
-  tab = open_garden(rules_helpers.flutes([(14, 700), (15, 690), (16, 450)]))
+  tab = open_garden(samples.flutes([(14, 700), (15, 690), (16, 450)]))
   for step in ["Row 4, plot 1: Heron", "Soak", "Row 4, plot 2: Curlew"] { tab.click(step) }
 
   // Overnight Heron grows to 788 mm, and passes Bittern at 710. Curlew's 457 sounds 364.9 Hz, and

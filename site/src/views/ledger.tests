@@ -1,13 +1,13 @@
 import test_tabs { BrowserTab, css }
 import ../helpers { open_garden, pair }
-import ../rules/helpers as rules_helpers
+import ../rules/samples
 import ../rules/postcard
-import ../rules/reed { Reed, Seed }
+import ../rules/reed { Reed }
 
 with test_tabs
 
 test "each reed is listed with the winds that it sings in, deepest first" {
-  tab = open_garden(rules_helpers.flutes([(0, 487), (1, 987)], age: 22))
+  tab = open_garden(samples.flutes([(0, 487), (1, 987)], age: 22))
   expect tab.texts(css("tbody tr")) == [
     "Heron F3 −31¢ N NE E SE S SW W NW 98.7 cm 7 Resting mellow",
     "Bittern F4 −31¢ N NE SE S SW W NW 48.7 cm 3 Resting mellow",
@@ -27,7 +27,7 @@ test "a reed's name leads to its plot" {
 }
 
 test "a dry reed is listed at its shrunken length" {
-  tab = open_garden(rules_helpers.flutes([(0, 987)], age: 42))
+  tab = open_garden(samples.flutes([(0, 987)], age: 42))
   expect tab.texts(css("tbody tr")) == ["Bittern F3 +27¢ N NE E SE S SW W NW 95.4 cm 7 Dry mellow"]
 }
 
@@ -54,7 +54,7 @@ test "the first garden's west column has all eight of its notes" {
 fn riddled_bed() -> Garden {
   var reeds = List<(Place, Reed)>()
   for place in 0..20 {
-    var plant = Reed(place, Seed.wild(:flute), length: 700 + place)
+    var plant = samples.flute(700 + place, number: place)
     for height in [200, 350, 500] { plant.bore_hole(height + 5 * place) }
     reeds.push((place, plant))
   }
@@ -65,7 +65,7 @@ fn riddled_bed() -> Garden {
 test "each wind's column has just the notes that sound in it, in any bed" {
   set_time_limit(120s)
   luck = each(0..=8)
-  planted = if luck == 0 { riddled_bed() } else { rules_helpers.thicket(luck) }
+  planted = if luck == 0 { riddled_bed() } else { samples.thicket(luck) }
   tab = open_garden(planted)
   for speed in [120, 0, 40 + luck, 60 + luck, 90 + luck] {
     tab.type("Wind strength", "{speed}")
@@ -101,7 +101,7 @@ test "a hole has no row while it's waxed, and sinks with its stem as that dries"
 }
 
 test "holes are numbered as their wax switches are, at home and on a visit" {
-  var plant = Reed(0, Seed.wild(:flute), length: 987, age: 22)
+  var plant = samples.flute(987, age: 22)
   for height in [487, 237, 687] { plant.bore_hole(height) }
   plant.set_wax(0, true)
   planted = Garden([(3, plant)])

@@ -1,7 +1,8 @@
 import test_tabs { BrowserTab, css, wait }
 import ../helpers { open_garden, pair }
 import ../rules/garden { Garden }
-import ../rules/reed { Seed }
+import ../rules/reed
+import ../rules/samples
 
 with test_tabs
 
@@ -31,7 +32,7 @@ test "reeds lean away from the wind, and a sheltered one leans less" {
 }
 
 test "a stem's light is at its tip, and a hole's is at the hole" {
-  var plant = Reed(0, Seed.wild(:flute), length: 500)
+  var plant = samples.flute(500)
   plant.bore_hole(200)
   tab = open_garden(Garden([(0, plant)]))
   wait(5s)

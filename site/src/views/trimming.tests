@@ -1,7 +1,7 @@
 import test_tabs { BrowserTab, css, open_tab, wait }
 import ../helpers { aim_sorrel, offers_for, open_garden, saved_garden }
 import ../rules/garden { Garden }
-import ../rules/helpers as rules_helpers
+import ../rules/samples
 import ../rules/names
 import ../rules/reed { Seed }
 
@@ -60,7 +60,7 @@ test "a reed that was never pinched can lose a joint, and isn't said to have gro
 }
 
 test "a pinched reed's button is off where the trim would cost it a joint" {
-  tab = open_garden(Garden([(16, rules_helpers.dry_pinched_flute(422))]))
+  tab = open_garden(Garden([(16, samples.dry_pinched_flute(422))]))
   tab.click("Trim 1 cm")
   expect note_and_stem(tab) == ["A♭4 +8¢", "39.8 cm, 3 joints"] and buttons_on(tab) == ["Trim 1 mm"]
   tab.click("Trim 1 mm")
@@ -71,7 +71,7 @@ test "a pinched reed's button is off where the trim would cost it a joint" {
 }
 
 test "trims stop short of a waxed hole, which keeps its note and its wax" {
-  var plant = rules_helpers.dry_holed_flute(400, 340)
+  var plant = samples.dry_holed_flute(400, 340)
   plant.set_wax(0, true)
   tab = open_garden(Garden([(16, plant)]))
   expect note_and_stem(tab)[1] == "38.6 cm, 2 joints" and tab.texts(css(".hole b")) == ["B4 +31¢"]
@@ -88,7 +88,7 @@ test "trims stop short of a waxed hole, which keeps its note and its wax" {
 }
 
 test "the shortest reed can't be trimmed" {
-  tab = open_garden(Garden([(16, rules_helpers.dry_pinched_flute(160))]))
+  tab = open_garden(Garden([(16, samples.dry_pinched_flute(160))]))
   expect note_and_stem(tab)[1] == "15.4 cm, 1 joint"
   expect tab.is_disabled("Trim 1 mm") and tab.is_disabled("Trim 1 cm")
   expect outcomes(tab) == List.filled(2, "It would be shorter than a reed can be.")
@@ -128,7 +128,7 @@ test "the chord and the table follow a trim, which outlasts a reload and a week,
 }
 
 test "a trimmed reed is drawn shorter, with the joints that it has left" {
-  tab = open_garden(rules_helpers.flutes([(16, 414)], age: 42))
+  tab = open_garden(samples.flutes([(16, 414)], age: 42))
   tab.click("Trim 1 cm")
   wait(5s)
 
@@ -178,7 +178,7 @@ test "two tabs trim one reed by turns while days drift, and both halves of a dou
 
 test "a trim makes its own change to the saved garden in every plot, and no other" {
   set_time_limit(120s)
-  var expected = rules_helpers.flutes(List.filled_by(20, place => (place, 600 + place)), age: 42)
+  var expected = samples.flutes(List.filled_by(20, place => (place, 600 + place)), age: 42)
   _ = expected.accept_gift(Seed.wild(:horn).wall)
   tab = open_garden(expected)
   for (place, seen) in expected.reeds() {

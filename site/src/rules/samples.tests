@@ -1,9 +1,14 @@
+// Reeds and gardens for any test to start from.
 import random
 import ./bed { Place, plot_count }
-import ./chord { Tone }
 import ./garden { Garden }
 import ./reed { Age, Length, Reed, Seed }
 import ./wall { Gene, Wall }
+
+// A marsh flute's bore is 23 mm wide, and its joints are 137 mm apart.
+pub fn flute(length: Length, number: Size = 0, age: Age = 0) -> Reed {
+  Reed(number, Seed.wild(:flute), length: length, age: age)
+}
 
 // A reed with the two genes that its figures depend on.
 pub fn shaped(length: Length, bore: Gene, thickness: Gene, age: Age = 0) -> Reed {
@@ -13,13 +18,13 @@ pub fn shaped(length: Length, bore: Gene, thickness: Gene, age: Age = 0) -> Reed
 
 // A flute that finished growing by itself at this length, got one hole, and has dried.
 pub fn dry_holed_flute(length: Length, height: Int) -> Reed {
-  var plant = Reed(0, Seed.wild(:flute), length: length, age: reed.grown_age)
+  var plant = flute(length, age: reed.grown_age)
   plant.bore_hole(height)
   plant.after_nights(reed.dry_age)
 }
 
 pub fn dry_pinched_flute(length: Length) -> Reed {
-  var plant = Reed(0, Seed.wild(:flute), length: length)
+  var plant = flute(length)
   plant.pinch()
   plant.after_nights(reed.dry_age)
 }
@@ -28,7 +33,7 @@ pub fn dry_pinched_flute(length: Length) -> Reed {
 pub fn flutes(stems: [(Place, Length)], age: Age = 0) -> Garden {
   var reeds = List<(Place, Reed)>()
   for number, (place, length) in stems {
-    reeds.push((place, Reed(number, Seed.wild(:flute), length: length, age: age)))
+    reeds.push((place, flute(length, number: number, age: age)))
   }
 
   Garden(reeds)
@@ -57,15 +62,10 @@ pub fn thicket(luck: Int) -> Garden {
 pub fn ready_flutes(count: Int) -> Garden {
   var reeds = List<(Place, Reed)>()
   for place in 0..count {
-    var plant = Reed(40 + place, Seed.wild(:flute), length: 400)
+    var plant = flute(400, number: 40 + place)
     plant.set_aim(400)
     reeds.push((place, plant))
   }
 
   Garden(reeds)
-}
-
-// The places of the reeds that sound.
-pub fn singers(sounding: [Tone]) -> List<Place> {
-  sounding.filter(tone => tone.hole is none).map(tone => tone.place)
 }
