@@ -1,3 +1,4 @@
+// What page tests share: opening the page, reading it back, and a few common steps.
 import json
 import test_tabs { BrowserTab, css, open_tab }
 import ./rules/garden { Garden }
@@ -17,6 +18,21 @@ pub fn open_garden(garden: Garden? = none) -> BrowserTab {
 // The garden as it would be after a crash, which no other area of storage outlasts.
 pub fn saved_garden(tab: BrowserTab) -> Garden? {
   json.try_decode<Garden>(try tab.stored(:unsent, "garden"))
+}
+
+// What the panel says of the chosen reed, as in "Heron", "Growing, 3 days old", "F4 −31¢",
+// "48.7 cm, 3 joints", "mellow" and "pure octave".
+pub data Panel { name: Text, stage: Text, note: Text, stem: Text, tone: Text, harmony: Text }
+
+pub fn panel(tab: BrowserTab) -> Panel {
+  shown = tab.texts(css("aside h2, #stage, #note, aside dd"))
+  [name, stage, note, stem, tone, harmony] = shown else panic("the panel shows no reed")
+  Panel { name, stage, note, stem, tone, harmony }
+}
+
+pub fn note_and_stem(tab: BrowserTab) -> (Text, Text) {
+  shown = panel(tab)
+  (shown.note, shown.stem)
 }
 
 // The notes that the picture shows on its reeds, from the northwest corner on.

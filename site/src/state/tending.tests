@@ -1,6 +1,6 @@
 import random
 import test_tabs { BrowserTab, TabStorageArea, css, open_blank_tab, open_tab, wait }
-import ../helpers { open_garden, saved_garden }
+import ../helpers { open_garden, panel, saved_garden }
 import ../rules/bed { plot_count }
 import ../rules/names
 import ../rules/reed { Reed }
@@ -124,7 +124,7 @@ test "a reed that was growing before there were aims has none, and keeps its wat
   tab.reload()
   expect tab.texts(css("aside h2, #aim, #soil")) == ["Teal", "Water in the soil: 5 sips"]
   tab.click("Next day")
-  expect tab.texts(css("aside dd"))[0] == "53.1 cm, 3 joints"
+  expect panel(tab).stem == "53.1 cm, 3 joints"
 }
 
 test "a saved garden can't be read if a reed's holes are under 40 mm apart" {

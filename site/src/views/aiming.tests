@@ -1,5 +1,5 @@
 import test_tabs { BrowserTab, css }
-import ../helpers { aim_sorrel, offers_for, open_garden, saved_garden }
+import ../helpers { aim_sorrel, offers_for, open_garden, panel, saved_garden }
 import ../rules/samples
 import ../rules/starter
 
@@ -17,7 +17,7 @@ test "each octave in reach is offered, highest first, and one that's due today i
 
   tab.click("C♯5 +13¢ today")
   expect tab.texts(css("#aim, #days-left")) == ["Aimed at C♯5 +13¢", "0 days left. Pinch it now."]
-  expect tab.texts(css("aside dd"))[0] == "30.5 cm, 2 joints"
+  expect panel(tab).stem == "30.5 cm, 2 joints"
 }
 
 test "an aim empties the soil, and takes over the watering until it's dropped" {
@@ -51,7 +51,7 @@ test "an offer replaces the earlier aim, which is kept over a reload and counts 
 test "a reed that stops growing by itself at its aim holds up no day" {
   tab = open_garden()
   for _ in 0..2 { tab.click("Next week") }
-  expect tab.texts(css("#stage, aside dd"))[..2] == ["Growing, 20 days old", "37.1 cm, 2 joints"]
+  expect panel(tab).stage == "Growing, 20 days old" and panel(tab).stem == "37.1 cm, 2 joints"
   expect offers_for(tab, "Bittern", "octave").is_empty()
   expect tab.is_visible("No such note is in its reach.")
   expect offers_for(tab, "Bittern", "fifth") == ["A♭4 −33¢ in 1 day"]
@@ -60,7 +60,7 @@ test "a reed that stops growing by itself at its aim holds up no day" {
   for step in ["A♭4 −33¢ in 1 day", "Next week"] { tab.click(step) }
   expect tab.texts(css("#date, #aim, #finished"))
     == ["Week 4, day 1", "It finished growing at 3 joints, and will never have more."]
-  expect tab.texts(css("aside dd"))[0] == "42.2 cm, 3 joints"
+  expect panel(tab).stem == "42.2 cm, 3 joints"
 }
 
 test "the root stays chosen for the next reed, and the fork stands in where it can't be had" {

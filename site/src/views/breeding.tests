@@ -1,5 +1,5 @@
 import test_tabs { css, role, wait }
-import ../helpers { open_garden, pair }
+import ../helpers { open_garden, pair, panel }
 import ../rules/wall { Wild }
 
 with test_tabs
@@ -11,7 +11,7 @@ test "a wild seed sprouts overnight, with its kind's wall" {
   expect tab.is_visible("Row 1, plot 1: sown") and tab.count(css(".stalk")) == 2
   tab.click("Next day")
   expect tab.is_visible("Curlew sprouted.")
-  expect tab.texts(css("aside dd"))[..2] == ["16.0 cm, 1 joint", "bright, brassy"]
+  expect panel(tab).stem == "16.0 cm, 1 joint" and panel(tab).tone == "bright, brassy"
   tab.click("Breed")
   expect tab.texts(css(".gene")) == ["Bore 22", "Flare 80", "Ribs 20", "Wall 70"]
   expect tab.is_visible("It comes into seed in 14 days.")

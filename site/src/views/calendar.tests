@@ -1,5 +1,5 @@
 import test_tabs { BrowserTab, TabStorageArea, css, open_tab, wait }
-import ../helpers { aim_sorrel, offers_for, open_garden, pair, saved_garden }
+import ../helpers { aim_sorrel, offers_for, open_garden, pair, panel, saved_garden }
 import ../rules/bed
 import ../rules/garden { Garden }
 import ../rules/samples
@@ -47,7 +47,7 @@ test "a forgotten tab leaves alone the garden that's tended in front of it" {
   wait(30s)
   if each(false, true) { front.reload() }
   expect front.texts(css("#date, aside h2")) == ["Week 1, day 2", "Sorrel"]
-  expect front.texts(css("aside dd"))[0] == "30.9 cm, 2 joints"
+  expect panel(front).stem == "30.9 cm, 2 joints"
   expect front.is_visible("It was pinched at 2 joints, and will never have more.")
 }
 
@@ -97,8 +97,6 @@ fn date_and_lines(tab: BrowserTab) -> List<Text> {
   tab.texts(css("#date")) + tab.texts(css(".ready-reeds button"))
 }
 
-fn stem(tab: BrowserTab) -> Text { tab.texts(css("aside dd"))[0] }
-
 test "a week stops for a ready reed, which dries to its aim once it's pinched" {
   tab = open_garden()
   tab.click("Soak")
@@ -107,12 +105,13 @@ test "a week stops for a ready reed, which dries to its aim once it's pinched" {
   tab.click("Next week")
   expect date_and_lines(tab) == ["Week 1, day 4", "Sorrel is ready to pinch."]
   expect tab.texts(css("#note, .forecast b")) == ["G4 +10¢", "G4 +10¢"]
-    and stem(tab) == "42.2 cm, 3 joints"
+    and panel(tab).stem == "42.2 cm, 3 joints"
 
   tab.click("Pinch the tip")
   for _ in 0..5 { tab.click("Next week") }
   expect tab.texts(css("#stage, #note")) == ["Dry, and will stand until it's cut", "A♭4 −33¢"]
-  expect tab.texts(css("aside dd")) == ["40.8 cm, 3 joints", "mellow", "pure fifth, 3:2"]
+  dry = panel(tab)
+  expect (dry.stem, dry.tone, dry.harmony) == ("40.8 cm, 3 joints", "mellow", "pure fifth, 3:2")
 }
 
 test "no day can be passed while a reed is ready, in any tab or after a reload" {
@@ -153,7 +152,7 @@ test "drifting waits for a ready reed, and goes on a full three seconds after" {
   wait(2900ms)
   expect date_and_lines(tab) == ["Week 1, day 4"]
   wait(1100ms)
-  expect date_and_lines(tab) == ["Week 1, day 5"] and stem(tab) == "42.8 cm, 3 joints"
+  expect date_and_lines(tab) == ["Week 1, day 5"] and panel(tab).stem == "42.8 cm, 3 joints"
   tab.click("Sip")
   expect tab.texts(css("#soil")) == ["Water in the soil: 1 sip"]
 }
@@ -165,7 +164,7 @@ test "two tabs that drift at once both stop on the morning that a reed is ready"
   wait(20s)
   for tab in [first, second] {
     expect date_and_lines(tab) == ["Week 1, day 4", "Sorrel is ready to pinch."]
-    expect stem(tab) == "42.2 cm, 3 joints"
+    expect panel(tab).stem == "42.2 cm, 3 joints"
   }
 }
 
@@ -173,7 +172,7 @@ test "an aim outlasts the reed that it was tuned to, and ends with an early pinc
   tab = open_garden()
   aim_sorrel(tab)
   tab.click("Next day")
-  expect stem(tab) == "34.6 cm, 2 joints"
+  expect panel(tab).stem == "34.6 cm, 2 joints"
   match each("cut Bittern", "pinch Sorrel", "cut Sorrel") {
     "cut Bittern" => {
       for step in ["Row 1, plot 3: Bittern", "Cut it down", "Clear the plot", "Next week"] {
@@ -183,7 +182,7 @@ test "an aim outlasts the reed that it was tuned to, and ends with an early pinc
       expect date_and_lines(tab) == ["Week 1, day 4", "Sorrel is ready to pinch."]
       tab.click("Sorrel is ready to pinch.")
       expect tab.texts(css("aside h2, #aim")) == ["Sorrel", "Aimed at A♭4 −33¢"]
-        and stem(tab) == "42.2 cm, 3 joints"
+        and panel(tab).stem == "42.2 cm, 3 joints"
     }
     "pinch Sorrel" => {
       for step in ["Pinch the tip", "Next week"] { tab.click(step) }
@@ -269,7 +268,7 @@ test "a chord of four is grown on purpose" {
     tab.click("Next week")
     expect date_and_lines(tab) == [Text(date), "{name} is ready to pinch."]
     for step in ["{name} is ready to pinch.", "Pinch the tip"] { tab.click(step) }
-    expect stem(tab).starts_with(length)
+    expect panel(tab).stem.starts_with(length)
   }
 
   for _ in 0..5 { tab.click("Next week") }
@@ -280,7 +279,7 @@ test "a chord of four is grown on purpose" {
     ("G4 −37¢", "pure harmonic seventh, 7:4"),
   ] {
     tab.click("{bed.label(place)}: {plots[place]}")
-    expect tab.has_text(css("#stage"), "Dry,") and tab.texts(css("#note")) == [note]
-    expect tab.texts(css("aside dd"))[2] == harmony
+    shown = panel(tab)
+    expect shown.stage.starts_with("Dry,") and shown.note == note and shown.harmony == harmony
   }
 }

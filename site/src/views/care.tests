@@ -1,7 +1,7 @@
 import json
 import random
-import test_tabs { css }
-import ../helpers { open_garden, pair, saved_garden, sung_notes }
+import test_tabs { BrowserTab, css }
+import ../helpers { open_garden, pair, panel, saved_garden, sung_notes }
 import ../rules/garden { Garden }
 import ../rules/samples
 import ../rules/reed { Seed }
@@ -43,9 +43,9 @@ test "a pinched reed keeps its joints through a reload and the whole season" {
   expect tab.texts(css("#finished")) == ["It was pinched at 3 joints, and will never have more."]
   expect tab.texts(css(".forecast span, .forecast b")) == ["Dry in 42 days:", "F4 +29¢"]
   for _ in 0..4 { tab.click("Next week") }
-  expect tab.texts(css("aside dd"))[0] == "48.7 cm, 3 joints"
+  expect panel(tab).stem == "48.7 cm, 3 joints"
   for _ in 0..2 { tab.click("Next week") }
-  expect tab.texts(css("aside dd"))[0] == "47.0 cm, 3 joints"
+  expect panel(tab).stem == "47.0 cm, 3 joints"
   expect tab.texts(css("#note")) == ["F4 +29¢"]
 }
 
@@ -93,23 +93,6 @@ fn close_race(luck: Int) -> Garden {
   race
 }
 
-test "whatever a forecast says is what the panel says when that day comes" {
-  set_time_limit(120s)
-  race = close_race(each(0..12))
-  tab = open_garden(race)
-  forecasts = tab.texts(css(".forecast"))
-  expect not forecasts.is_empty()
-  for forecast in forecasts {
-    (date, foretold) = forecast.cut_text(": ")
-    nights = date.words().list().filter_map(word => word.to_int()).first() else 1
-    tab.store(:unsent, "garden", json.encode(race))
-    for _ in 0..nights / 7 { tab.click("Next week") }
-    for _ in 0..nights % 7 { tab.click("Next day") }
-    [note, _, _, harmony] = tab.texts(css("#note, aside dd")) else panic("the reed isn't shown")
-    expect foretold == if harmony == "the deepest in the bed" { note } else { "{note} {harmony}" }
-  }
-}
-
 // The same race, with most of its growing reeds aimed a night or two ahead.
 fn aimed_race(luck: Int) -> Garden {
   var race = close_race(luck), rng = random.new(luck)
@@ -122,27 +105,44 @@ fn aimed_race(luck: Int) -> Garden {
   race
 }
 
+// Presses the day buttons until the garden has reached this day, and pinches each reed on time.
+fn go_on_to(tab: BrowserTab, day: Int) {
+  while (saved_garden(tab)?.day else never) < day {
+    for line in tab.texts(css(".ready-reeds button")) {
+      for step in [line, "Pinch the tip"] { tab.click(step) }
+    }
+
+    nights_left = day - (saved_garden(tab)?.day else never)
+    tab.click(if nights_left >= 7 { "Next week" } else { "Next day" })
+  }
+
+  expect saved_garden(tab)?.day == day
+}
+
+// For each of Bittern's forecasts, this runs the race from its start to that day.
+fn expect_forecasts_to_come_true(race: Garden) {
+  tab = open_garden(race)
+  forecasts = tab.texts(css(".forecast"))
+  expect not forecasts.is_empty()
+  for forecast in forecasts {
+    (date, foretold) = forecast.cut_text(": ")
+    tab.store(:unsent, "garden", json.encode(race))
+    go_on_to(tab, date.words().list().filter_map(word => word.to_int()).first() else 1)
+    tab.click("Row 4, plot 2: Bittern")
+    shown = panel(tab)
+    is_deepest = shown.harmony == "the deepest in the bed"
+    expect foretold == if is_deepest { shown.note } else { "{shown.note} {shown.harmony}" }
+  }
+}
+
+test "whatever a forecast says is what the panel says when that day comes" {
+  set_time_limit(120s)
+  expect_forecasts_to_come_true(close_race(each(0..12)))
+}
+
 test "forecasts come true among aimed reeds, if each is pinched on time" {
   set_time_limit(120s)
   race = aimed_race(each(0..8))
-  tab = open_garden(race)
-  forecasts = tab.texts(css(".forecast"))
-  expect not forecasts.is_empty() and race.reeds().any(((_, plant)) => plant.is_aimed())
-  for forecast in forecasts {
-    (date, foretold) = forecast.cut_text(": ")
-    nights = date.words().list().filter_map(word => word.to_int()).first() else 1
-    tab.store(:unsent, "garden", json.encode(race))
-    while (saved_garden(tab)?.day else never) < nights {
-      for line in tab.texts(css(".ready-reeds button")) {
-        for step in [line, "Pinch the tip"] { tab.click(step) }
-      }
-
-      nights_left = nights - (saved_garden(tab)?.day else never)
-      tab.click(if nights_left >= 7 { "Next week" } else { "Next day" })
-    }
-
-    tab.click("Row 4, plot 2: Bittern")
-    [note, _, _, harmony] = tab.texts(css("#note, aside dd")) else panic("the reed isn't shown")
-    expect foretold == if harmony == "the deepest in the bed" { note } else { "{note} {harmony}" }
-  }
+  expect race.reeds().any(((_, plant)) => plant.is_aimed())
+  expect_forecasts_to_come_true(race)
 }

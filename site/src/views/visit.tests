@@ -1,5 +1,5 @@
 import test_tabs { BrowserTab, css, open_tab, role, wait }
-import ../helpers { aim_sorrel, open_garden, pair, saved_garden, sung_notes }
+import ../helpers { aim_sorrel, note_and_stem, open_garden, pair, panel, saved_garden, sung_notes }
 import ../rules/postcard
 
 with test_tabs
@@ -79,7 +79,7 @@ test "a friend sees no aim, and can set none" {
   aim_sorrel(gardener)
   gardener.click("Next week")
   friend = follow_link(gardener)
-  expect friend.texts(css("aside h2, aside dd"))[..2] == ["Sorrel", "42.2 cm, 3 joints"]
+  expect panel(friend).name == "Sorrel" and panel(friend).stem == "42.2 cm, 3 joints"
   for part in [".aim-mark", ".ready-reeds button", "#aim", ".choices", ".offers"] {
     expect gardener.count(css(part)) == 1 and friend.count(css(part)) == 0
   }
@@ -91,7 +91,7 @@ test "a link shows the trims that were made before it was copied, and a friend c
   friend = follow_link(gardener)
   gardener.click("Trim 1 mm")
   friend.click("Row 4, plot 4: Alder")
-  expect friend.texts(css("#note, aside dd"))[..2] == ["F4 −21¢", "48.8 cm, 4 joints"]
+  expect note_and_stem(friend) == ("F4 −21¢", "48.8 cm, 4 joints")
   expect gardener.count(css(".trim")) == 2 and friend.count(css(".trim")) == 0
 }
 
@@ -102,7 +102,7 @@ test "a link that was copied before there were aims still opens" {
   expect tab.texts(css(".mound text")) == ["Bittern"]
   tab.click(css(".mound", text: "Bittern"))
   expect tab.texts(css("#note")) == ["A♭4 +17¢"] and tab.has_text(css("#stage"), "Growing")
-  expect tab.texts(css("aside dd"))[0].starts_with("40.0 cm")
+  expect panel(tab).stem.starts_with("40.0 cm")
 }
 
 // Each has one dry flute that grew to 400 mm. The first has three holes at 200 mm, and the second
