@@ -35,6 +35,11 @@ pub fn note_and_stem(tab: BrowserTab) -> (Text, Text) {
   (shown.note, shown.stem)
 }
 
+// The date, and the line of each reed that's ready.
+pub fn date_and_lines(tab: BrowserTab) -> List<Text> {
+  tab.texts(css("#date")) + tab.texts(css(".ready-reeds button"))
+}
+
 // The notes that the picture shows on its reeds, from the northwest corner on.
 pub fn sung_notes(tab: BrowserTab) -> List<Text> { tab.texts(css(".song text")) }
 

@@ -1,5 +1,7 @@
 import test_tabs { BrowserTab, css }
-import ../helpers { aim_sorrel, offers_for, open_garden, panel, saved_garden }
+import ../helpers { aim_sorrel, date_and_lines, offers_for, open_garden, panel, saved_garden }
+import ../rules/bed
+import ../rules/garden { Garden }
 import ../rules/samples
 import ../rules/starter
 
@@ -89,4 +91,101 @@ test "typing a reed's name in the list isn't taken for a shortcut" {
   tab = open_garden()
   for key in ["w", "n"] { tab.press_in("Tune it to", key) }
   expect tab.texts(css("#date, #soil")) == ["Week 1, day 1", "Water in the soil: 0 sips"]
+}
+
+test "a week stops for a ready reed, which dries to its aim once it's pinched" {
+  tab = open_garden()
+  tab.click("Soak")
+  aim_sorrel(tab)
+  tab.press("w")
+  tab.click("Next week")
+  expect date_and_lines(tab) == ["Week 1, day 4", "Sorrel is ready to pinch."]
+  expect tab.texts(css("#note, .forecast b")) == ["G4 +10¢", "G4 +10¢"]
+    and panel(tab).stem == "42.2 cm, 3 joints"
+
+  tab.click("Pinch the tip")
+  for _ in 0..5 { tab.click("Next week") }
+  expect tab.texts(css("#stage, #note")) == ["Dry, and will stand until it's cut", "A♭4 −33¢"]
+  dry = panel(tab)
+  expect (dry.stem, dry.tone, dry.harmony) == ("40.8 cm, 3 joints", "mellow", "pure fifth, 3:2")
+}
+
+test "an aim outlasts the reed that it was tuned to, and ends with an early pinch or a cut" {
+  tab = open_garden()
+  aim_sorrel(tab)
+  tab.click("Next day")
+  expect panel(tab).stem == "34.6 cm, 2 joints"
+  match each("cut Bittern", "pinch Sorrel", "cut Sorrel") {
+    "cut Bittern" => {
+      for step in ["Row 1, plot 3: Bittern", "Cut it down", "Clear the plot", "Next week"] {
+        tab.click(step)
+      }
+
+      expect date_and_lines(tab) == ["Week 1, day 4", "Sorrel is ready to pinch."]
+      tab.click("Sorrel is ready to pinch.")
+      expect tab.texts(css("aside h2, #aim")) == ["Sorrel", "Aimed at A♭4 −33¢"]
+        and panel(tab).stem == "42.2 cm, 3 joints"
+    }
+    "pinch Sorrel" => {
+      for step in ["Pinch the tip", "Next week"] { tab.click(step) }
+      expect date_and_lines(tab) == ["Week 2, day 2"]
+        and saved_garden(tab)?.reed_at(16)?.is_aimed() == false
+    }
+    else => {
+      for step in ["Cut it down", "Clear the plot", "Next week"] { tab.click(step) }
+      expect date_and_lines(tab) == ["Week 2, day 2"]
+    }
+  }
+}
+
+test "a chord of four is grown on purpose" {
+  set_time_limit(120s)
+  tab = open_garden(Garden([]))
+  plots = ["Bittern", "Heron", "Curlew", "Teal"]
+  for place, kind in ["Fen horn", "Marsh flute", "Owl pipe", "Shiverstem"] {
+    for step in ["{bed.label(place)}: bare", "Sow {kind}"] { tab.click(step) }
+  }
+
+  tab.click("Next day")
+  for place, name in plots {
+    tab.click("{bed.label(place)}: {name}")
+    expect roots(tab) == ["The tuning fork"]
+  }
+
+  for place, (root, interval, offer) in [
+    ("The tuning fork", "octave", "A3 +1¢ in 13 days"),
+    ("Bittern", "major third", "C♯4 −20¢ in 12 days"),
+    ("Bittern", "fifth", "E4 +4¢ in 10 days"),
+    ("Bittern", "harmonic seventh", "G4 −37¢ in 9 days"),
+  ] {
+    tab.click("{bed.label(place)}: {plots[place]}")
+    _ = offers_for(tab, root, interval)
+    tab.click(offer)
+  }
+
+  tab.click("Next week")
+  expect date_and_lines(tab) == ["Week 2, day 2"]
+  for (date, name, length) in [
+    ("Week 2, day 4", "Teal", "46.0 cm"),
+    ("Week 2, day 5", "Curlew", "53.2 cm"),
+    ("Week 2, day 7", "Heron", "63.4 cm"),
+    ("Week 3, day 1", "Bittern", "79.2 cm"),
+  ] {
+    tab.click("Next week")
+    expect date_and_lines(tab) == [Text(date), "{name} is ready to pinch."]
+    for step in ["{name} is ready to pinch.", "Pinch the tip"] { tab.click(step) }
+    expect panel(tab).stem.starts_with(length)
+  }
+
+  for _ in 0..5 { tab.click("Next week") }
+  for place, (note, harmony) in [
+    ("A3 +1¢", "the deepest in the bed"),
+    ("C♯4 −20¢", "pure major third, 5:4"),
+    ("E4 +4¢", "pure fifth, 3:2"),
+    ("G4 −37¢", "pure harmonic seventh, 7:4"),
+  ] {
+    tab.click("{bed.label(place)}: {plots[place]}")
+    shown = panel(tab)
+    expect shown.stage.starts_with("Dry,") and shown.note == note and shown.harmony == harmony
+  }
 }
