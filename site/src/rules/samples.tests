@@ -3,7 +3,7 @@ import random
 import ./bed { Place, plot_count }
 import ./garden { Garden }
 import ./reed { Age, Length, Reed, Seed }
-import ./wall { Gene, Wall }
+import ./wall { Gene, Wall, Wild }
 
 // A marsh flute's bore is 23 mm wide, and its joints are 137 mm apart.
 pub fn flute(length: Length, number: Size = 0, age: Age = 0) -> Reed {
@@ -68,4 +68,32 @@ pub fn ready_flutes(count: Int) -> Garden {
   }
 
   Garden(reeds)
+}
+
+// Every plot has a reed that's growing, in seed and twice holed, and the tin has two seeds.
+pub fn full_bed() -> Garden {
+  var reeds = List<(Place, Reed)>()
+  for place in 0..plot_count {
+    var plant = Reed(place, Seed.wild(Wild.all[place % 4]), length: 500 + 10 * place, age: 14)
+    for height in [200, 300] { plant.bore_hole(height) }
+    reeds.push((place, plant))
+  }
+
+  var full = Garden(reeds)
+  for kind in [Wild.horn, :shiver] { _ = full.accept_gift(kind.wall) }
+  full
+}
+
+// A garden as the page wrote it when it kept it in `:local`.
+pub fn earlier_save() -> Text {
+  sown =
+    `{"sown":{"wall":{"bore":22,"flare":80,"ribs":20,"thickness":70},"origin":{"wild":"horn"}}}`
+  flute_seed = `{"wall":{"bore":75,"flare":45,"ribs":15,"thickness":55},"origin":{"wild":"flute"}}`
+  teal = `{"standing":{"number":3,"seed":`
+    + flute_seed
+    + `,"green_length":487,"age":14,"water":0,`
+    + `"is_pinched":true,"holes":[{"height":237,"is_waxed":true}]}}`
+  tin = `[{"wall":{"bore":78,"flare":45,"ribs":16,"thickness":53},"origin":{"crossed":[3,3]}}]`
+  plots = "[{sown},{`"bare",`.repeat(15)}{teal}{`,"bare"`.repeat(3)}]"
+  `{"plots":` + plots + `,"tin":` + tin + `,"day":9,"next_number":4}`
 }

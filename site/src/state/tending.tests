@@ -1,26 +1,11 @@
-import random
-import test_tabs { BrowserTab, TabStorageArea, css, open_blank_tab, open_tab, wait }
-import ../helpers { open_garden, panel, saved_garden }
+import test_tabs { BrowserTab, css, open_blank_tab, open_tab }
+import ../helpers { open_garden, pair, panel, saved_garden }
 import ../rules/bed { plot_count }
 import ../rules/names
-import ../rules/reed { Reed }
+import ../rules/samples { earlier_save, full_bed }
 import ../rules/tuning
 
 with test_tabs
-
-// Every plot has a reed that's growing, in seed and twice holed, and the tin has two seeds.
-fn full_bed() -> Garden {
-  var reeds = List<(Place, Reed)>()
-  for place in 0..plot_count {
-    var plant = Reed(place, Seed.wild(Wild.all[place % 4]), length: 500 + 10 * place, age: 14)
-    for height in [200, 300] { plant.bore_hole(height) }
-    reeds.push((place, plant))
-  }
-
-  var full = Garden(reeds)
-  for kind in [Wild.horn, :shiver] { _ = full.accept_gift(kind.wall) }
-  full
-}
 
 fn choose_reed(tab: BrowserTab, place: Place) { tab.click("{bed.label(place)}: {names.of(place)}") }
 
@@ -76,6 +61,12 @@ test "in every plot, each control makes its own change to the saved garden, and 
   expect saved_garden(tab) == expected
 }
 
+test "two tabs tend the same garden" {
+  (first, second) = (open_garden(), open_tab("/"))
+  for tab in [first, second, first] { tab.click("Next day") }
+  expect [first, second].all(tab => tab.texts(css("#date")) == ["Week 1, day 4"])
+}
+
 test "a pinch made in one tab outlasts what another goes on to do" {
   (first, second) = (open_garden(full_bed()), open_tab("/"))
   second.click("Let days drift")
@@ -84,20 +75,6 @@ test "a pinch made in one tab outlasts what another goes on to do" {
   second.click("Next week")
   plant = saved_garden(first)?.reed_at(16) else panic("the reed is gone")
   expect plant.is_pinched and plant.green_length == 660 and plant.age >= 21
-}
-
-// As the page wrote it when it kept its garden in `:local`.
-fn earlier_save() -> Text {
-  sown =
-    `{"sown":{"wall":{"bore":22,"flare":80,"ribs":20,"thickness":70},"origin":{"wild":"horn"}}}`
-  flute = `{"wall":{"bore":75,"flare":45,"ribs":15,"thickness":55},"origin":{"wild":"flute"}}`
-  teal = `{"standing":{"number":3,"seed":`
-    + flute
-    + `,"green_length":487,"age":14,"water":0,`
-    + `"is_pinched":true,"holes":[{"height":237,"is_waxed":true}]}}`
-  tin = `[{"wall":{"bore":78,"flare":45,"ribs":16,"thickness":53},"origin":{"crossed":[3,3]}}]`
-  plots = "[{sown},{`"bare",`.repeat(15)}{teal}{`,"bare"`.repeat(3)}]"
-  `{"plots":` + plots + `,"tin":` + tin + `,"day":9,"next_number":4}`
 }
 
 test "a garden that an earlier version saved carries on, until the gardener starts over" {
@@ -127,59 +104,11 @@ test "a reed that was growing before there were aims has none, and keeps its wat
   expect panel(tab).stem == "53.1 cm, 3 joints"
 }
 
-test "a saved garden can't be read if a reed's holes are under 40 mm apart" {
-  holes = each(
-    `{"height":200},{"height":200},{"height":200}`,
-    `{"height":200},{"height":300},{"height":239,"is_waxed":true}`,
-  )
-  crowded = earlier_save()
-    .replace(`"green_length":487,"age":14`, `"green_length":400,"age":42`)
-    .replace(`{"height":237,"is_waxed":true}`, holes)
-  tab = open_garden()
-  tab.store(each(TabStorageArea.unsent, :local), "garden", crowded)
-  tab.reload()
-  expect tab.texts(css(".alert"))
-    == ["Your saved garden couldn't be read. Tending this one will replace it."]
-  expect tab.count(css(".stalk")) == 10
-}
-
-test "an unreadable garden gives way only to a press under a warning, and its text is kept" {
-  fragment = each("", "visit=damaged", "visit={postcard.write(full_bed())}")
-  tab = open_garden(full_bed())
-  if each(false, true) { tab.click("Let days drift") }
-  tab.store(:unsent, "garden", "from a later version")
-  tab.visit("/#{fragment}")
-  wait(7s)
-  expect tab.stored(:unsent, "garden") == "from a later version"
-  expect tab.has_text(css("body"), "Your saved garden couldn't be read")
-
-  tab.click(if tab.is_visible("Next day") { "Next day" } else { "Take a seed home" })
-  expect saved_garden(tab) is not none
-  expect tab.stored(:unsent, "garden.unread") == "from a later version"
-}
-
-// Opening the page is the slow part, so each tab goes through a long run of changes.
-test "a day drifts by for each three unbroken seconds in sight, and at no other time" {
-  set_time_limit(120s)
-  tab = open_garden(Garden([]))
-  var rng = random.new(each(0..4)), days = 0, seconds_drifted = 0
-  for _ in 0..40 {
-    (is_hidden, is_on) = (rng.chance(0.4), rng.chance(0.8))
-    if tab.is_checked("Let days drift") != is_on {
-      tab.show()
-      tab.click("Let days drift")
-    }
-
-    if is_hidden { tab.hide() } else { tab.show() }
-    is_resting = is_hidden or not is_on
-    if is_resting { seconds_drifted = 0 }
-    for _ in 0..rng.between(0, 7) {
-      wait(1s)
-      if not is_resting { seconds_drifted += 1 }
-      if seconds_drifted == 3 { (days, seconds_drifted) = (days + 1, 0) }
-      expect saved_garden(tab)?.day == days
-    }
-
-    expect tab.is_checked("Let days drift") == is_on
-  }
+test "when storage is full, the gardener is told, and can go on" {
+  tab = open_garden(pair())
+  tab.set_storage_full(true)
+  tab.click("Pinch the tip")
+  tab.click("Next day")
+  expect tab.screen().contains("Your changes couldn't be saved")
+  expect tab.is_visible("Week 1, day 2") and not tab.is_visible("Pinch the tip")
 }

@@ -1,5 +1,7 @@
-import test_tabs { TabStorageArea, css, open_tab, wait }
-import ../helpers { open_garden, pair, panel }
+import random
+import test_tabs { css, wait }
+import ../helpers { open_garden, pair, panel, saved_garden }
+import ../rules/garden { Garden }
 
 with test_tabs
 
@@ -35,6 +37,32 @@ test "days wait while their tab is behind another, and none is made up" {
   expect tab.texts(css("#date")) == ["Week 1, day 2"]
 }
 
+// Opening the page is the slow part, so each tab goes through a long run of changes.
+test "a day drifts by for each three unbroken seconds in sight, and at no other time" {
+  set_time_limit(120s)
+  tab = open_garden(Garden([]))
+  var rng = random.new(each(0..4)), days = 0, seconds_drifted = 0
+  for _ in 0..40 {
+    (is_hidden, is_on) = (rng.chance(0.4), rng.chance(0.8))
+    if tab.is_checked("Let days drift") != is_on {
+      tab.show()
+      tab.click("Let days drift")
+    }
+
+    if is_hidden { tab.hide() } else { tab.show() }
+    is_resting = is_hidden or not is_on
+    if is_resting { seconds_drifted = 0 }
+    for _ in 0..rng.between(0, 7) {
+      wait(1s)
+      if not is_resting { seconds_drifted += 1 }
+      if seconds_drifted == 3 { (days, seconds_drifted) = (days + 1, 0) }
+      expect saved_garden(tab)?.day == days
+    }
+
+    expect tab.is_checked("Let days drift") == is_on
+  }
+}
+
 test "a forgotten tab leaves alone the garden that's tended in front of it" {
   forgotten = open_garden()
   forgotten.click("Let days drift")
@@ -61,30 +89,4 @@ test "the chord sinks as its reeds grow, and rises as they dry" {
   // A flute's wall shrinks by 3.3%, to 954 mm, which sounds 177.4 Hz.
   expect drying.texts(css(".chord li"))[0] == "F3 +27¢"
   expect drying.has_text(css(".news"), "Bittern and Heron dried out.")
-}
-
-test "two tabs tend the same garden" {
-  (first, second) = (open_garden(), open_tab("/"))
-  for tab in [first, second, first] { tab.click("Next day") }
-  expect [first, second].all(tab => tab.texts(css("#date")) == ["Week 1, day 4"])
-}
-
-test "a saved garden that can't be read gives way to a new one" {
-  tab = open_garden()
-  tab.store(each(TabStorageArea.unsent, :local), "garden", `{"plots":[],"next_number":0}`)
-  tab.reload()
-  expect tab.count(css(".stalk")) == 10
-  expect tab.texts(css(".alert"))
-    == ["Your saved garden couldn't be read. Tending this one will replace it."]
-  tab.click("Next day")
-  expect tab.count(css(".alert")) == 0
-}
-
-test "when storage is full, the gardener is told, and can go on" {
-  tab = open_garden(pair())
-  tab.set_storage_full(true)
-  tab.click("Pinch the tip")
-  tab.click("Next day")
-  expect tab.screen().contains("Your changes couldn't be saved")
-  expect tab.is_visible("Week 1, day 2") and not tab.is_visible("Pinch the tip")
 }

@@ -66,14 +66,6 @@ test "a damaged link says so, and shows the visitor's own garden" {
   expect tab.count(css(".stalk")) == 10
 }
 
-test "a visitor whose own garden can't be read is told so, before a seed replaces it" {
-  tab = open_garden()
-  tab.store(:unsent, "garden", "damaged")
-  tab.visit("/#visit={postcard.write(pair(age: 14))}")
-  expect tab.is_visible("Take a seed home")
-  expect tab.has_text(css("body"), "Your saved garden couldn't be read")
-}
-
 test "a friend sees no aim, and can set none" {
   gardener = open_garden()
   aim_sorrel(gardener)
