@@ -2,7 +2,8 @@
 // Kills the browser soon after a pinch. A page test can't, so this is what shows that a change
 // reaches the disk.
 import { setTimeout as sleep } from "node:timers/promises";
-import { waitFor, withPage } from "./support/browser.mjs";
+import { withPage } from "./support/browser.mjs";
+import { waitFor } from "./support/waiting.mjs";
 
 await withPage("", async (run, { crash }) => {
   const textOf = id => run(`document.getElementById("${id}")?.textContent`);

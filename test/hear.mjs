@@ -2,8 +2,9 @@
 // Listens to the built page. A page test can't hear, so this is what shows that the tones on the
 // screen reach the speakers, and that the other reeds' don't.
 import { setTimeout as sleep } from "node:timers/promises";
-import { waitFor, withPage } from "./support/browser.mjs";
+import { withPage } from "./support/browser.mjs";
 import { ear } from "./support/ear.mjs";
+import { waitFor } from "./support/waiting.mjs";
 
 // These reeds of the first garden are at 4, 6, 9, 10 and 14 times one low note. None is an
 // overtone of another, so each can be heard to come and go by itself.

@@ -7,13 +7,22 @@ import { setTimeout as sleep } from "node:timers/promises";
 import { withPage } from "./support/browser.mjs";
 import { flute, garden, reed } from "./support/gardens.mjs";
 
-await withPage("", async (run, { showOnPhone, showInWindow, openGarden, savedGarden, click, tap, pressEnter }) => {
+const screens = [
+  { width: 320, height: 568, isTouched: true },
+  { width: 390, height: 664, isTouched: true },
+  { width: 768, height: 950, isTouched: true },
+  { width: 1280, height: 800, isTouched: false },
+];
+
+await withPage("", async (run, { showOn, openGarden, savedGarden, pressAt, pressEnter }) => {
   const isPinchInView = () => run(`isInFullView("Pinch the tip")`);
 
-  for (const [width, height] of [[320, 568], [390, 664], [768, 950], [1280, 800]]) {
+  for (const screen of screens) {
+    const { width, height, isTouched } = screen;
+
     await test(`Sorrel's line shows "Pinch the tip" at ${width} × ${height}, and doesn't pinch`, async () => {
-      const line = "Sorrel is ready to pinch.", isWindow = width === 1280;
-      await (isWindow ? showInWindow : showOnPhone)(width, height);
+      const line = "Sorrel is ready to pinch.";
+      await showOn(screen);
       await openGarden();
       await run(`{
         const root = document.querySelector("aside select");
@@ -24,8 +33,7 @@ await withPage("", async (run, { showOnPhone, showInWindow, openGarden, savedGar
       const waiting = await savedGarden();
       assert.match(waiting, /"aimed_length":305/);
 
-      const point = isWindow ? click : tap;
-      for (const presses of [[point], [point], [point, point], [pressEnter, pressEnter]]) {
+      for (const presses of [[pressAt], [pressAt], [pressAt, pressAt], [pressEnter, pressEnter]]) {
         await run(`scrollTo(0, 0), control("${line}").focus({ preventScroll: true })`);
         const middle = await run(`middleOf("${line}")`);
         for (const press of presses) await press(middle);
@@ -33,7 +41,7 @@ await withPage("", async (run, { showOnPhone, showInWindow, openGarden, savedGar
         assert.ok(await isPinchInView(), "the button isn't in full view");
         assert.deepEqual(await run(`texts("aside h2")`), ["Sorrel"]);
         assert.equal(await savedGarden(), waiting);
-        if (isWindow) assert.deepEqual(await run("scrolled()"), [0, 0]);
+        if (!isTouched) assert.deepEqual(await run("scrolled()"), [0, 0]);
       }
     });
 

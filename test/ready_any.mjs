@@ -35,8 +35,7 @@ async function faultFromAnywhere(line) {
 
 await withPage(`window.faultFromAnywhere = ${faultFromAnywhere}`, async (run, steps) => {
   async function faultIn(width, height, count) {
-    const isTouched = oneOf(false, true);
-    await (isTouched ? steps.showOnPhone : steps.showInWindow)(width, height);
+    await steps.showOn({ width, height, isTouched: oneOf(false, true) });
     await steps.openGarden(bedWithReady(count));
     await run(`press("Bittern")`);
     await run(`press("${oneOf("Tend", "Breed")}")`);
@@ -45,7 +44,7 @@ await withPage(`window.faultFromAnywhere = ${faultFromAnywhere}`, async (run, st
     // The second press comes too late for Stet to drop it as half of a double click.
     const line = await run(`texts(".ready-reeds button")[${between(0, count - 1)}]`);
     await run(`control("${line}").focus()`);
-    const press = oneOf(steps.pressEnter, isTouched ? steps.tap : steps.click);
+    const press = oneOf(steps.pressEnter, steps.pressAt);
     const middle = await run(`middleOf("${line}")`);
     await press(middle);
     await sleep(600);

@@ -3,8 +3,10 @@
 // fail the request for the sound's script.
 import assert from "node:assert/strict";
 import { test } from "node:test";
-import { insecureHost, waitFor, withPage } from "./support/browser.mjs";
+import { withPage } from "./support/browser.mjs";
 import { ear } from "./support/ear.mjs";
+import { insecureHost } from "./support/server.mjs";
+import { waitFor } from "./support/waiting.mjs";
 
 const notLoaded = "The sound didn't load. Press Listen to try again.";
 const noWebAudio = "This browser won't make sound here. It needs Web Audio, on an https address.";

@@ -4,10 +4,11 @@
 import assert from "node:assert/strict";
 import { test } from "node:test";
 import { setTimeout as sleep } from "node:timers/promises";
-import { waitFor, withPage } from "./support/browser.mjs";
+import { withPage } from "./support/browser.mjs";
 import { flute, garden, horn, reed } from "./support/gardens.mjs";
+import { waitFor } from "./support/waiting.mjs";
 
-await withPage("", async (run, { showOnPhone, showInWindow, openGarden, click, tap }) => {
+await withPage("", async (run, { showOn, openGarden, pressAt }) => {
   const noteAndStem = () => run(`texts("#note, aside dd").slice(0, 2)`);
   const boxesOf = (...names) => run(`${JSON.stringify(names)}.map(boxOf)`);
   const trimButtons = () => boxesOf("Trim 1 mm", "Trim 1 cm");
@@ -15,13 +16,13 @@ await withPage("", async (run, { showOnPhone, showInWindow, openGarden, click, t
 
   async function clickTwice(point) {
     for (let clicks = 0; clicks < 2; clicks++) {
-      await click(point);
+      await pressAt(point);
       await sleep(600);
     }
   }
 
   await test("a second click takes a millimeter, though the first made the interval pure", async () => {
-    await showInWindow(1280, 900);
+    await showOn({ width: 1280, height: 900 });
     await openGarden(garden({ 2: reed(53, horn, 1296), 7: reed(8, flute, 241) }));
     for (const name of ["Pipit", ...Array(13).fill("Trim 1 mm")]) await run(`press("${name}")`);
     assert.deepEqual(await run(`texts("aside dd")`), ["22.0 cm, 1 joint", "mellow", "16¢ below the harmonic eleventh"]);
@@ -34,7 +35,7 @@ await withPage("", async (run, { showOnPhone, showInWindow, openGarden, click, t
   });
 
   await test("a second click takes a millimeter, though the first replaced an unreadable garden", async () => {
-    await showInWindow(1280, 900);
+    await showOn({ width: 1280, height: 900 });
     await openGarden("damaged");
     await run(`press("Alder")`);
     assert.match(await run("document.body.innerText"), /couldn't be read/);
@@ -47,7 +48,7 @@ await withPage("", async (run, { showOnPhone, showInWindow, openGarden, click, t
   });
 
   await test("ten taps take ten millimeters, while gusts start and stop the reed", async () => {
-    await showOnPhone(320, 568);
+    await showOn({ width: 320, height: 568, isTouched: true });
     await openGarden();
     await run(`setWind(45), press("Bittern")`);
     await scrollTo("Trim 1 mm");
@@ -57,21 +58,21 @@ await withPage("", async (run, { showOnPhone, showInWindow, openGarden, click, t
     const [button] = await trimButtons();
     for (let taps = 0; taps < 10; taps++) {
       if (taps === 5) await waitFor("Silent", song);
-      await tap({ x: button.x + 50, y: button.bottom - 8 });
+      await pressAt({ x: button.x + 50, y: button.bottom - 8 });
       await sleep(1000);
     }
     assert.deepEqual(await noteAndStem(), ["C♯3 −31¢", "125.3 cm, 11 joints"]);
   });
 
   await test("a button that's turned off stays where it was, beside its whole sentence", async () => {
-    await showOnPhone(320, 568);
+    await showOn({ width: 320, height: 568, isTouched: true });
     await openGarden();
     await run(`press("Gusts"), press("Alder")`);
     await scrollTo("Trim 1 cm");
 
     const before = await trimButtons();
     for (const length of ["48.9", "47.9", "46.9"]) {
-      await tap({ x: before[1].x + 50, y: before[1].y + 22 });
+      await pressAt({ x: before[1].x + 50, y: before[1].y + 22 });
       await waitFor(`${length} cm, 4 joints`, async () => (await noteAndStem())[1]);
     }
     await sleep(600);
@@ -84,7 +85,7 @@ await withPage("", async (run, { showOnPhone, showInWindow, openGarden, click, t
     await openGarden();
     await run(`press("Gusts")`);
     for (const width of [320, 330, 390, 1280]) {
-      await showOnPhone(width, 800);
+      await showOn({ width, height: 800, isTouched: true });
       for (const [name, ...buttons] of [["Bittern", "Trim 1 mm", "Trim 1 cm"], ["Sorrel", "Sip", "Pinch the tip"]]) {
         await run(`press("${name}")`);
         await scrollTo(buttons[0]);

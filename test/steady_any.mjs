@@ -96,7 +96,7 @@ async function faultIn(place, task) {
   }
 }
 
-await withPage(`window.faultIn = ${faultIn}`, async (run, { showOnPhone, showInWindow, openGarden }) => {
+await withPage(`window.faultIn = ${faultIn}`, async (run, { showOn, openGarden }) => {
   const faults = [];
   for (let bed = 0; bed < beds; bed++) {
     const { saved, chosen } = anyBed();
@@ -105,7 +105,7 @@ await withPage(`window.faultIn = ${faultIn}`, async (run, { showOnPhone, showInW
     if (bed % 4 === 3) await run(`document.documentElement.style.cssText = "${wideFonts}"`);
     for (const [place, task] of [[chosen[1], oneOf("Tend", "Tend", "Breed")], [chosen[0], "Tend"]]) {
       const [width, height] = [oneOf(320, between(320, 360), between(320, 460), between(460, 1400)), between(500, 1200)];
-      await oneOf(showOnPhone, showInWindow)(width, height);
+      await showOn({ width, height, isTouched: oneOf(true, false) });
       const fault = await run(`faultIn(${place}, "${task}")`);
       if (fault) faults.push(`Bed ${bed}, plot ${place}, ${width} × ${height}: ${fault.replace(/\n+/g, " | ")}`);
     }

@@ -1,0 +1,13 @@
+// The ways that a script waits for the page.
+import { setTimeout as sleep } from "node:timers/promises";
+
+// Fails unless `look` gives what's wanted within half a minute.
+export async function waitFor(wanted, look) {
+  let found;
+  for (let tries = 0; tries < 600; tries++) {
+    found = await look();
+    if (found === wanted) return;
+    await sleep(50);
+  }
+  throw new Error(`expected "${wanted}", but found "${found}"`);
+}
