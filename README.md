@@ -161,11 +161,11 @@ button asks for what it says, is only tested.
 - **All that the page shows:** the picture, the keyboard, the forecasts and the table.
   test/phone.mjs measures reeds' names and the keyboard's labels, which are at least 11 px on a
   phone 390 px wide.
-- **That no trim and no wind moves a control.** test/steady.mjs presses again and again in one
-  place. test/steady_any.mjs draws reeds, names, fonts, screens and scroll positions, and also looks
+- **That no trim and no wind moves a control.** test/controls_stay_still.mjs presses again and again in one
+  place. test/controls_stay_still_for_any_reed.mjs draws reeds, names, fonts, screens and scroll positions, and also looks
   for words that are cut off or overlap. Both use Chromium, with text at its usual size.
-- **That a ready reed's line shows "Pinch the tip" and changes nothing.** test/ready.mjs presses it
-  by finger, mouse and key, and test/ready_any.mjs draws screens from 320 px each way.
+- **That a ready reed's line shows "Pinch the tip" and changes nothing.** test/pinch_in_view.mjs presses it
+  by finger, mouse and key, and test/pinch_in_view_on_any_screen.mjs draws screens from 320 px each way.
 - **That a wind's column in "The eight chords" has just the notes that sound** in that steady wind,
   with every reed heard. A page test compares each column with the chord, in beds of up to 80 notes.
 - **That the garden outlasts a crash.** test/crash.mjs kills Chromium a few seconds after a pinch.

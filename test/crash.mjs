@@ -6,19 +6,17 @@ import { withPage } from "./support/browser.mjs";
 import { waitFor } from "./support/waiting.mjs";
 
 await withPage("", async (run, { crash }) => {
-  const textOf = id => run(`document.getElementById("${id}")?.textContent`);
-
-  await waitFor("Week 1, day 1", () => textOf("date"));
+  await waitFor("Week 1, day 1", () => run(`textOf("#date")`));
   await run(`press("Next day")`);
 
   // Chromium writes a site's first change to its disk after five seconds, and then waits a minute.
   await sleep(6000);
   await run(`press("Next day")`);
-  await waitFor("Week 1, day 3", () => textOf("date"));
+  await waitFor("Week 1, day 3", () => run(`textOf("#date")`));
   await run(`press("Pinch the tip")`);
   await sleep(4000);
 
   await crash();
-  await waitFor("It was pinched at 2 joints, and will never have more.", () => textOf("finished"));
-  await waitFor("Week 1, day 3", () => textOf("date"));
+  await waitFor("It was pinched at 2 joints, and will never have more.", () => run(`textOf("#finished")`));
+  await waitFor("Week 1, day 3", () => run(`textOf("#date")`));
 });

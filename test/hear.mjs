@@ -9,12 +9,11 @@ import { waitFor } from "./support/waiting.mjs";
 // These reeds of the first garden are at 4, 6, 9, 10 and 14 times one low note. None is an
 // overtone of another, so each can be heard to come and go by itself.
 const hertzOf = { Bittern: 135.0, Heron: 202.5, Teal: 303.5, Alder: 337.6, Snipe: 472.5 };
-const audible = -56;
 
 await withPage(ear, async (run, { behindAnotherTab }) => {
   async function singers() {
-    const levels = await run(`[${Object.values(hertzOf)}].map(decibelsAt)`);
-    return Object.keys(hertzOf).filter((_, index) => levels[index] > audible).join(" ");
+    const heard = await run(`[${Object.values(hertzOf)}].map(isAudibleAt)`);
+    return Object.keys(hertzOf).filter((_, index) => heard[index]).join(" ");
   }
 
   async function expectAfter(button, reeds) {
@@ -32,7 +31,7 @@ await withPage(ear, async (run, { behindAnotherTab }) => {
   await expectAfter("Wind from the west", "");
 
   // Teal's hole is at an overtone of several other reeds, so it's listened for with Teal alone.
-  const isHoleHeard = async () => await run("decibelsAt(809.0)") > audible;
+  const isHoleHeard = () => run("isAudibleAt(809.0)");
   await expectAfter("Teal", "Teal");
   await waitFor(true, isHoleHeard);
   await run(`press("Wax over")`);
@@ -45,7 +44,7 @@ await withPage(ear, async (run, { behindAnotherTab }) => {
   await expectAfter("Listen", "Bittern Heron Teal Snipe");
 
   // A hidden tab sings on, though its days wait.
-  const date = () => run(`document.getElementById("date").textContent`);
+  const date = () => run(`textOf("#date")`);
   await run(`press("Let days drift")`);
   let dateWhenHidden;
   await behindAnotherTab(async () => {
@@ -62,5 +61,5 @@ await withPage(ear, async (run, { behindAnotherTab }) => {
   await expectAfter("Hear this reed alone", "Alder");
   await run(`press("Trim 1 cm")`);
   await expectAfter("Trim 1 cm", "");
-  await waitFor(true, async () => await run("decibelsAt(351.4)") > audible);
+  await waitFor(true, () => run("isAudibleAt(351.4)"));
 });

@@ -35,7 +35,7 @@ await withPage(ear, async (run, { openGarden, faults }) => {
   // Bittern is at 135 Hz.
   async function expectSound() {
     await run(`press("Listen")`);
-    await waitFor(true, () => run("decibelsAt(135) > -56"));
+    await waitFor(true, () => run("isAudibleAt(135)"));
     assert.deepEqual(await run(`texts(".listen button, [role=alert]")`), ["Mute"]);
   }
 

@@ -1,3 +1,5 @@
+const audibleDecibels = -56;
+
 // Whatever the page connects to the speakers also goes to an analyser.
 export const ear = `
   const connect = AudioNode.prototype.connect;
@@ -6,10 +8,10 @@ export const ear = `
     connect.call(this, analyser);
     return connect.call(this, target);
   };
-  window.decibelsAt = hertz => {
-    if (!window.analyser) return -200;
+  window.isAudibleAt = hertz => {
+    if (!window.analyser) return false;
     const bins = new Float32Array(analyser.frequencyBinCount);
     analyser.getFloatFrequencyData(bins);
-    return Math.max(bins[Math.round(hertz * analyser.fftSize / analyser.context.sampleRate)], -200);
+    return bins[Math.round(hertz * analyser.fftSize / analyser.context.sampleRate)] > ${audibleDecibels};
   };
 `;

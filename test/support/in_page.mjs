@@ -1,11 +1,16 @@
 // Functions for use in the page. `control` finds the button or the label that has this name, and
-// `press` presses it without scrolling to it.
+// `press` presses it without scrolling to it. `panel` gives what's said of the chosen reed.
 export const inPage = `
   window.control = name => [...document.querySelectorAll("button, label")]
     .find(control => (control.ariaLabel ?? control.textContent.trim()) === name);
   window.press = name => control(name).click();
   window.boxOf = name => control(name).getBoundingClientRect().toJSON();
   window.texts = selector => [...document.querySelectorAll(selector)].map(found => found.innerText);
+  window.textOf = selector => texts(selector)[0];
+  window.panel = () => {
+    const [name, note, stem, tone, harmony] = texts("aside h2, #note, aside dd");
+    return { name, note, stem, tone, harmony };
+  };
   window.middleOf = name => {
     const { x, y, width, height } = boxOf(name);
     return { x: x + width / 2, y: y + height / 2 };

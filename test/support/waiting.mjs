@@ -11,3 +11,7 @@ export async function waitFor(wanted, look) {
   }
   throw new Error(`expected "${wanted}", but found "${found}"`);
 }
+
+// For half a second after a press, Stet drops another that lands on a different control, as half of
+// a double click. After this pause a press counts wherever it lands, and the page has settled.
+export const pauseAfterPress = () => sleep(600);

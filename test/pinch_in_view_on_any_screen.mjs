@@ -1,14 +1,13 @@
 #!/usr/bin/env node
 // A ready reed's line shows all of "Pinch the tip", scrolls only if it has to, and changes nothing
 // in the garden, however it's pressed. This draws screens, how many reeds are ready, what's chosen
-// and how far the page is scrolled. Set BEDS to try more than the usual number of gardens.
-import assert from "node:assert/strict";
+// and how far the page is scrolled.
 import { setTimeout as sleep } from "node:timers/promises";
+import { expectNoFaults } from "./support/beds.mjs";
 import { withPage } from "./support/browser.mjs";
 import { flute, garden, reed } from "./support/gardens.mjs";
 import { between, oneOf } from "./support/luck.mjs";
-
-const beds = Number(process.env.BEDS ?? 16);
+import { pauseAfterPress } from "./support/waiting.mjs";
 
 // The picture and the lines leave the least room on these.
 const tightScreens = [[700, 640], [568, 320], [701, 320], [320, 640], [844, 390], [1051, 400]];
@@ -41,15 +40,14 @@ await withPage(`window.faultFromAnywhere = ${faultFromAnywhere}`, async (run, st
     await run(`press("${oneOf("Tend", "Breed")}")`);
     const waiting = await steps.savedGarden();
 
-    // The second press comes too late for Stet to drop it as half of a double click.
     const line = await run(`texts(".ready-reeds button")[${between(0, count - 1)}]`);
     await run(`control("${line}").focus()`);
     const press = oneOf(steps.pressEnter, steps.pressAt);
     const middle = await run(`middleOf("${line}")`);
     await press(middle);
-    await sleep(600);
+    await pauseAfterPress();
     if (!await run(`isInFullView("Pinch the tip")`)) return "the button isn't in full view";
-    if (!line.startsWith(await run(`texts("aside h2")[0]`))) return "another reed is chosen";
+    if (!line.startsWith(await run("panel().name"))) return "another reed is chosen";
     if (await run(`document.elementFromPoint(${middle.x}, ${middle.y}).closest("aside") !== null`)) {
       return "the reed's panel has come under the pointer";
     }
@@ -61,14 +59,10 @@ await withPage(`window.faultFromAnywhere = ${faultFromAnywhere}`, async (run, st
     return await steps.savedGarden() === waiting ? fault : "the garden changed";
   }
 
-  const faults = [];
-  for (let bed = 0; bed < beds; bed++) {
+  await expectNoFaults(async (bed, report) => {
     const [width, height] = tightScreens[bed] ?? [between(320, 1400), between(320, 1100)];
     const count = bed < tightScreens.length ? 19 : oneOf(1, between(1, 19));
     const fault = await faultIn(width, height, count);
-    if (fault) faults.push(`${width} × ${height}, with ${count} ready: ${fault}`);
-  }
-
-  for (const fault of faults) console.log(fault);
-  assert.equal(faults.length, 0, `${faults.length} of ${beds} screens have a fault`);
+    if (fault) report(`${width} × ${height}, with ${count} ready: ${fault}`);
+  });
 });

@@ -6,10 +6,10 @@ import { test } from "node:test";
 import { setTimeout as sleep } from "node:timers/promises";
 import { withPage } from "./support/browser.mjs";
 import { flute, garden, horn, reed } from "./support/gardens.mjs";
-import { waitFor } from "./support/waiting.mjs";
+import { pauseAfterPress, waitFor } from "./support/waiting.mjs";
 
 await withPage("", async (run, { showOn, openGarden, pressAt }) => {
-  const noteAndStem = () => run(`texts("#note, aside dd").slice(0, 2)`);
+  const noteAndStem = () => run("[panel().note, panel().stem]");
   const boxesOf = (...names) => run(`${JSON.stringify(names)}.map(boxOf)`);
   const trimButtons = () => boxesOf("Trim 1 mm", "Trim 1 cm");
   const scrollTo = name => run(`control("${name}").scrollIntoView({ block: "center" })`);
@@ -17,7 +17,7 @@ await withPage("", async (run, { showOn, openGarden, pressAt }) => {
   async function clickTwice(point) {
     for (let clicks = 0; clicks < 2; clicks++) {
       await pressAt(point);
-      await sleep(600);
+      await pauseAfterPress();
     }
   }
 
@@ -25,12 +25,13 @@ await withPage("", async (run, { showOn, openGarden, pressAt }) => {
     await showOn({ width: 1280, height: 900 });
     await openGarden(garden({ 2: reed(53, horn, 1296), 7: reed(8, flute, 241) }));
     for (const name of ["Pipit", ...Array(13).fill("Trim 1 mm")]) await run(`press("${name}")`);
-    assert.deepEqual(await run(`texts("aside dd")`), ["22.0 cm, 1 joint", "mellow", "16¢ below the harmonic eleventh"]);
+    const { stem, tone, harmony } = await run("panel()");
+    assert.deepEqual([stem, tone, harmony], ["22.0 cm, 1 joint", "mellow", "16¢ below the harmonic eleventh"]);
 
     const before = await trimButtons();
     await clickTwice({ x: before[0].x + 50, y: before[0].y + 22 });
     assert.deepEqual(await noteAndStem(), ["F♯5 +6¢", "21.8 cm, 1 joint"]);
-    assert.equal(await run(`texts("aside dd")[2]`), "pure harmonic eleventh, 11:8");
+    assert.equal(await run("panel().harmony"), "pure harmonic eleventh, 11:8");
     assert.deepEqual(await trimButtons(), before);
   });
 
@@ -52,7 +53,7 @@ await withPage("", async (run, { showOn, openGarden, pressAt }) => {
     await openGarden();
     await run(`setWind(45), press("Bittern")`);
     await scrollTo("Trim 1 mm");
-    const song = () => run(`texts(".exposure b")[0]`);
+    const song = () => run(`textOf(".exposure b")`);
     await waitFor("Singing", song);
 
     const [button] = await trimButtons();
@@ -73,9 +74,9 @@ await withPage("", async (run, { showOn, openGarden, pressAt }) => {
     const before = await trimButtons();
     for (const length of ["48.9", "47.9", "46.9"]) {
       await pressAt({ x: before[1].x + 50, y: before[1].y + 22 });
-      await waitFor(`${length} cm, 4 joints`, async () => (await noteAndStem())[1]);
+      await waitFor(`${length} cm, 4 joints`, () => run("panel().stem"));
     }
-    await sleep(600);
+    await pauseAfterPress();
     assert.ok(await run(`control("Trim 1 cm").disabled`));
     assert.equal(await run(`texts(".trim p")[1]`), "It would lose a joint, and a pinched reed keeps them all.");
     assert.deepEqual(await trimButtons(), before);
@@ -99,7 +100,7 @@ await withPage("", async (run, { showOn, openGarden, pressAt }) => {
           }
           return places.size;
         })()`);
-        assert.equal(await run(`texts("#strength")[0]`), "12.0 m/s");
+        assert.equal(await run(`textOf("#strength")`), "12.0 m/s");
         assert.equal(places, 1, `${name}'s buttons have ${places} places at ${width} px`);
       }
     }

@@ -1,13 +1,10 @@
 #!/usr/bin/env node
 // No trim and no wind moves a control in the chosen reed's panel, or leaves its words cut off or
-// overlapping. This draws reeds, names, fonts, screens and how far the page is scrolled. Set BEDS to try
-// more than the usual number of gardens.
-import assert from "node:assert/strict";
+// overlapping. This draws reeds, names, fonts, screens and how far the page is scrolled.
+import { expectNoFaults } from "./support/beds.mjs";
 import { withPage } from "./support/browser.mjs";
 import { garden, reed } from "./support/gardens.mjs";
 import { between, oneOf } from "./support/luck.mjs";
-
-const beds = Number(process.env.BEDS ?? 16);
 
 // Each device has its own fonts, and few are as wide as these.
 const wideFonts = "--font-sans: DejaVu Sans, Verdana; --font-heading: DejaVu Serif, Georgia";
@@ -97,8 +94,7 @@ async function faultIn(place, task) {
 }
 
 await withPage(`window.faultIn = ${faultIn}`, async (run, { showOn, openGarden }) => {
-  const faults = [];
-  for (let bed = 0; bed < beds; bed++) {
+  await expectNoFaults(async (bed, report) => {
     const { saved, chosen } = anyBed();
     await openGarden(saved);
     await run(`press("Gusts")`);
@@ -107,10 +103,7 @@ await withPage(`window.faultIn = ${faultIn}`, async (run, { showOn, openGarden }
       const [width, height] = [oneOf(320, between(320, 360), between(320, 460), between(460, 1400)), between(500, 1200)];
       await showOn({ width, height, isTouched: oneOf(true, false) });
       const fault = await run(`faultIn(${place}, "${task}")`);
-      if (fault) faults.push(`Bed ${bed}, plot ${place}, ${width} × ${height}: ${fault.replace(/\n+/g, " | ")}`);
+      if (fault) report(`plot ${place}, ${width} × ${height}: ${fault.replace(/\n+/g, " | ")}`);
     }
-  }
-
-  for (const fault of faults) console.log(fault);
-  assert.equal(faults.length, 0, `${faults.length} of ${2 * beds} reeds have a fault`);
+  });
 });

@@ -6,6 +6,7 @@ import { test } from "node:test";
 import { setTimeout as sleep } from "node:timers/promises";
 import { withPage } from "./support/browser.mjs";
 import { flute, garden, reed } from "./support/gardens.mjs";
+import { pauseAfterPress } from "./support/waiting.mjs";
 
 const screens = [
   { width: 320, height: 568, isTouched: true },
@@ -37,9 +38,9 @@ await withPage("", async (run, { showOn, openGarden, savedGarden, pressAt, press
         await run(`scrollTo(0, 0), control("${line}").focus({ preventScroll: true })`);
         const middle = await run(`middleOf("${line}")`);
         for (const press of presses) await press(middle);
-        await sleep(600);
+        await pauseAfterPress();
         assert.ok(await isPinchInView(), "the button isn't in full view");
-        assert.deepEqual(await run(`texts("aside h2")`), ["Sorrel"]);
+        assert.equal(await run("panel().name"), "Sorrel");
         assert.equal(await savedGarden(), waiting);
         if (!isTouched) assert.deepEqual(await run("scrolled()"), [0, 0]);
       }
