@@ -8,6 +8,8 @@ import { withPage } from "./support/browser.mjs";
 import { flute, garden, reed } from "./support/gardens.mjs";
 import { pauseAfterPress } from "./support/waiting.mjs";
 
+const line = "Sorrel is ready to pinch.";
+
 const screens = [
   { width: 320, height: 568, isTouched: true },
   { width: 390, height: 664, isTouched: true },
@@ -18,19 +20,24 @@ const screens = [
 await withPage("", async (run, { showOn, openGarden, savedGarden, pressAt, pressEnter }) => {
   const isPinchInView = () => run(`isInFullView("Pinch the tip")`);
 
+  // In the first garden, Curlew's octave is the note that Sorrel would dry to today.
+  async function makeSorrelReady() {
+    await run(`{
+      const root = document.querySelector("aside select");
+      root.value = [...root.options].find(option => option.text === "Curlew").value;
+      for (const type of ["input", "change"]) root.dispatchEvent(new Event(type, { bubbles: true }));
+    }`);
+    await run(`press("C♯5 +13¢ today")`);
+  }
+
   for (const screen of screens) {
     const { width, height, isTouched } = screen;
 
     await test(`Sorrel's line shows "Pinch the tip" at ${width} × ${height}, and doesn't pinch`, async () => {
-      const line = "Sorrel is ready to pinch.";
       await showOn(screen);
       await openGarden();
-      await run(`{
-        const root = document.querySelector("aside select");
-        root.value = [...root.options].find(option => option.text === "Curlew").value;
-        for (const type of ["input", "change"]) root.dispatchEvent(new Event(type, { bubbles: true }));
-      }`);
-      for (const name of ["C♯5 +13¢ today", "Alder", "Breed"]) await run(`press("${name}")`);
+      await makeSorrelReady();
+      for (const name of ["Alder", "Breed"]) await run(`press("${name}")`);
       const waiting = await savedGarden();
       assert.match(waiting, /"aimed_length":305/);
 
@@ -56,4 +63,17 @@ await withPage("", async (run, { showOn, openGarden, savedGarden, pressAt, press
       }
     });
   }
+
+  await test("a tablet keeps the day buttons on the screen just while a reed is ready", async () => {
+    await showOn({ width: 768, height: 950, isTouched: true });
+    await openGarden();
+    await makeSorrelReady();
+    await run("scrollTo(0, 400)");
+    assert.deepEqual(await run(`[scrollY, isInFullView("Next day"), isInFullView("${line}")]`), [400, true, true]);
+
+    await run(`press("Pinch the tip")`);
+    await run("scrollTo(0, 400)");
+    assert.equal(await run("scrollY"), 400);
+    assert.ok(await run(`boxOf("Next day").bottom < 0`), `"Next day" is still on the screen`);
+  });
 });

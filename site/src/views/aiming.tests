@@ -93,6 +93,21 @@ test "typing a reed's name in the list isn't taken for a shortcut" {
   expect tab.texts(css("#date, #soil")) == ["Week 1, day 1", "Water in the soil: 0 sips"]
 }
 
+// This is README.md's example.
+test "Sorrel is grown to a pure major third over Bittern" {
+  tab = open_garden()
+  expect offers_for(tab, "Bittern", "major third") == ["E4 +31¢ in 5 days", "E3 +50¢ in 10 days"]
+  for step in ["E4 +31¢ in 5 days", "Next week"] { tab.click(step) }
+  expect date_and_lines(tab) == ["Week 1, day 6", "Sorrel is ready to pinch."]
+
+  for step in ["Sorrel is ready to pinch.", "Pinch the tip"] { tab.click(step) }
+  for _ in 0..5 { tab.click("Next week") }
+  sorrel = panel(tab)
+  expect sorrel.name == "Sorrel" and sorrel.stage == "Dry, and will stand until it's cut"
+  expect sorrel.stem == "49.8 cm, 3 joints" and sorrel.note == "E4 +31¢"
+  expect tab.is_visible("Over Bittern") and sorrel.harmony == "pure major third, 5:4"
+}
+
 test "a week stops for a ready reed, which dries to its aim once it's pinched" {
   tab = open_garden()
   tab.click("Soak")

@@ -38,6 +38,23 @@ test "a crossed seed goes from the tin to the ground, and takes after its parent
   expect tab.count(css(".saved")) == 0
 }
 
+test "a reed's own seed is named for it, from the tin to the seedling" {
+  tab = open_garden()
+  for step in ["Row 4, plot 3: Teal", "Breed", "By itself", "Row 1, plot 1: bare"] {
+    tab.click(step)
+  }
+
+  tab.click("Sow seed 1, Seed of Teal")
+  expect tab.texts(css("aside h2, aside .hint, aside .seed b"))
+    == ["Just sown", "Row 1, plot 1. It will sprout overnight.", "Seed of Teal"]
+
+  tab.click("Dig it up")
+  expect tab.is_visible("Dig up this seed?")
+  for step in ["Cancel", "Next day"] { tab.click(step) }
+  expect panel(tab).name == "Egret" and panel(tab).stage == "Growing, sprouted today"
+  expect tab.texts(css("#origin")) == ["Grown from: Seed of Teal"]
+}
+
 test "a full tin takes no more until a seed is thrown away, and a double click throws just one" {
   tab = open_garden(pair(age: 14))
   tab.click("Breed")

@@ -1,8 +1,9 @@
-import test_tabs { BrowserTab, css, wait }
+import test_tabs { BrowserTab, css, open_blank_tab, wait }
 import ../helpers { open_garden, pair }
 import ../rules/garden { Garden }
 import ../rules/reed
 import ../rules/samples
+import ../rules/starter
 
 with test_tabs
 
@@ -29,6 +30,23 @@ test "reeds lean away from the wind, and a sheltered one leans less" {
   tab.click("Wind from the east")
   wait(5s)
   expect [15, 16].all(place => tip_of(tab, place).x < -6.0)
+}
+
+test "with reduced motion, the stems stand upright and nothing moves, but the chord goes on" {
+  set_time_limit(120s)
+  tab = open_blank_tab()
+  tab.set_reduced_motion(true)
+  tab.visit("/")
+  tab.click("Gusts")
+  wait(100ms)
+  places = starter.garden().reeds().map(((place, _)) => place)
+  tips = places.map(place => tip_of(tab, place))
+  streaks = tab.attribute(css(".streaks"), "d")
+  expect tips.size == 10 and tips.all(tip => tip.x == 0.0 and tip.y < 0.0) and streaks is not none
+
+  wait(2s)
+  expect places.map(place => tip_of(tab, place)) == tips
+  expect tab.attribute(css(".streaks"), "d") == streaks and tab.count(css(".chord li")) == 8
 }
 
 test "a stem's light is at its tip, and a hole's is at the hole" {

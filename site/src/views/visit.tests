@@ -37,6 +37,28 @@ test "a friend takes a seed home to a garden that's otherwise as it was" {
   expect friend.texts(css(".gene")) == ["Bore 75", "Flare 45", "Ribs 15", "Wall 55"]
 }
 
+test "the gardener is told that the link was copied" {
+  tab = open_garden()
+  tab.click("Copy a link for a friend")
+  expect tab.is_visible("Link copied. Whoever opens it can hear your garden as it is today.")
+  expect tab.copied()?.contains("#visit=") == true and not tab.screen().contains("wouldn't copy")
+}
+
+test "a reed gives a friend a seed from its 14th day, and not before" {
+  gardener = open_garden()
+  gardener.click("Next week")
+  early = follow_link(gardener)
+  expect panel(early).name == "Sorrel" and panel(early).stage == "Growing, 13 days old"
+  expect early.is_visible("It's too young to give you a seed.")
+  expect early.count(css("aside button")) == 0
+
+  gardener.click("Next day")
+  later = follow_link(gardener)
+  expect not later.is_visible("It's too young to give you a seed.")
+  later.click("Take a seed home")
+  expect later.is_visible("The seed is in your tin, in your own garden.")
+}
+
 test "a visit changes nothing at home but the tin, which takes no more once it's full" {
   tab = open_garden(pair())
   tab.visit("/#visit={postcard.write(pair(age: 14))}")

@@ -1,4 +1,4 @@
-import test_tabs { TabStorageArea, css, wait }
+import test_tabs { BrowserTab, TabStorageArea, css, wait }
 import ../helpers { open_garden, pair, saved_garden }
 import ../rules/postcard
 import ../rules/samples { earlier_save, full_bed }
@@ -53,4 +53,44 @@ test "a visitor whose own garden can't be read is told so, before a seed replace
   tab.visit("/#visit={postcard.write(pair(age: 14))}")
   expect tab.is_visible("Take a seed home")
   expect tab.has_text(css("body"), "Your saved garden couldn't be read")
+}
+
+fn picture_top(tab: BrowserTab) -> F64 { tab.bounding_box(css(".stage")).y }
+
+// Alder is chosen, under the warning.
+fn open_unreadable_garden() -> BrowserTab {
+  tab = open_garden()
+  tab.resize(1280, 900)
+  tab.store(:unsent, "garden", "damaged")
+  tab.reload()
+  tab.click(css(".mound text", text: "Alder"))
+  tab
+}
+
+test "a trim ends the warning, but leaves its gap until a plot is next chosen" {
+  set_time_limit(120s)
+  tab = open_unreadable_garden()
+  under_warning = picture_top(tab)
+  expect tab.screen().contains("couldn't be read")
+  for step in ["Trim 1 mm", "Next day"] {
+    tab.click(step)
+    expect not tab.screen().contains("couldn't be read") and picture_top(tab) == under_warning
+  }
+
+  tab.click(css(".mound text", text: each("Bittern", "Alder")))
+  closed = picture_top(tab)
+  tab.reload()
+  expect closed < under_warning and closed == picture_top(tab)
+}
+
+test "no gap is left by another press, by a later trim or after starting over" {
+  set_time_limit(120s)
+  tab = open_unreadable_garden()
+  expect tab.count(css(".alert")) == 1
+  ways: List<List<Text>> = [["Next day", "Trim 1 mm"], ["Trim 1 mm", "A bare bed", "Start over"]]
+  for step in ways[each(0..2)] { tab.click(step) }
+  tab.scroll_by(css("html"), 0, -2000)
+  top = picture_top(tab)
+  tab.reload()
+  expect top == picture_top(tab)
 }
