@@ -61,7 +61,8 @@ pub fn Reed.pass_night(edit self) {
   claim is_a_night_older(old self, self)
   claim is_a_day_nearer(old self, self)
 
-  // The aim is put back in the morning, if the reed is still growing.
+  // Only a growing reed may have an aim, and that has to hold even while `is_growing` is asked.
+  // This may be its last night of growth, so the aim is set aside until that's known.
   last_aim = @aimed_length.take()
   if last_aim is some(aimed) {
     drunk = min(sips_between(@green_length, aimed), aimed_sips_a_night)

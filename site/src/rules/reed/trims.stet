@@ -11,7 +11,11 @@ pub type TrimOutcome = gives(Pitch) | not_dry | too_short | too_near_a_hole | lo
 
 // The longest green stem that would have dried to what this trim leaves.
 fn Reed.green_length_after(self, cut: Trim) -> Int {
-  ((@length() - cut.millimeters + 1) * 1000 - 1) / (1000 - @shrinkage())
+  // Drying rounds down, so a stem may dry to anything short of a whole millimeter more. In
+  // thousandths of a millimeter, that's the next length up, less one.
+  left = @length() - cut.millimeters
+  longest_unrounded = (left + 1) * 1000 - 1
+  longest_unrounded / (1000 - shrinkage(@seed.wall, @dryness()))
 }
 
 pub fn Reed.outcome_of(self, cut: Trim) -> TrimOutcome {
