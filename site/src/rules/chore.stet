@@ -1,7 +1,7 @@
 // The changes that the page makes to a saved garden. A chore is one that keeps every reed, and
 // what's proved of those holds for any that's added later.
 import ./bed { Place }
-import ./garden { Garden, Plot, changes_only, is_pinch_of, keeps_other_plots, keeps_reeds }
+import ./garden { Garden, Plot, changes_only, changes_only_reed, keeps_other_plots, keeps_reeds }
 import ./reed { Length, Reed, Seed, Trim, Water }
 import ./wall { Wall, Wild }
 
@@ -23,8 +23,14 @@ pub type Chore =
 // the date or reaches more than one plot. No night passes while a reed is ready.
 spec fn is_done(chore: Chore, before: Garden, after: Garden) -> Bool {
   keeps_reeds(before, after) and match chore {
-    :pinch(place) => is_pinch_of(place, before, after)
-    :trim(place, seen, cut) => garden.is_trim_of(place, seen, cut, before, after)
+    :pinch(place) =>
+      changes_only_reed(place, before, after, (was, now) => reed.is_stopped(was, now))
+    :trim(place, seen, cut) => changes_only_reed(
+      place,
+      before,
+      after,
+      (was, now) => garden.is_trimmed_if_seen(was, now, seen, cut),
+    )
     :sow_wild(place, _) | :pour(place, _) | :set_wax(place, _, _) =>
       changes_only(place, before, after)
     :set_aim(place, _) | :drop_aim(place) => changes_only(place, before, after)

@@ -55,6 +55,22 @@ pub spec fn keeps_other_plots(place: Place, before: Garden, after: Garden) -> Bo
     and every other in 0..plot_count { other == place or after.plots[other] == before.plots[other] }
 }
 
+// Only the reed in this plot changes, and in the way that `is_changed` says. If the plot has no
+// reed, nothing changes.
+pub spec fn changes_only_reed(
+  place: Place,
+  before: Garden,
+  after: Garden,
+  is_changed: fn(Reed, Reed) -> Bool,
+) -> Bool {
+  changes_only(place, before, after)
+    and if before.plots[place] is :standing(was) {
+      after.plots[place] is :standing(now) and is_changed(was, now)
+    } else {
+      after.plots[place] == before.plots[place]
+    }
+}
+
 // A garden with these reeds in these places, and every other plot bare.
 pub fn Garden.new(reeds: [(Place, Reed)]) -> Garden {
   var plots = List.filled(plot_count, Plot.bare), next_number = 0
@@ -139,82 +155,55 @@ pub fn Garden.sow_saved(edit self, place: Place, seed: Seed) {
 }
 
 pub fn Garden.pour(edit self, place: Place, sips: Water) {
-  claim changes_only(place, old self, self)
-  claim if old @plots[place] is :standing(was) {
-    @plots[place] is :standing(now) and reed.is_watered(was, now, sips)
-  } else {
-    @plots[place] == old @plots[place]
-  }
+  claim changes_only_reed(place, old self, self, (was, now) => reed.is_watered(was, now, sips))
 
   if edit @plots[place] is :standing(plant) { plant.pour(sips) }
 }
 
 pub fn Garden.set_aim(edit self, place: Place, length: Length) {
-  claim changes_only(place, old self, self)
-  claim if old @plots[place] is :standing(was) {
-    @plots[place] is :standing(now) and reed.is_aimed_at(was, now, length)
-  } else {
-    @plots[place] == old @plots[place]
-  }
+  claim changes_only_reed(place, old self, self, (was, now) => reed.is_aimed_at(was, now, length))
 
   if edit @plots[place] is :standing(plant) { plant.set_aim(length) }
 }
 
 pub fn Garden.drop_aim(edit self, place: Place) {
-  claim changes_only(place, old self, self)
-  claim if old @plots[place] is :standing(was) {
-    @plots[place] is :standing(now) and reed.is_unaimed(was, now)
-  } else {
-    @plots[place] == old @plots[place]
-  }
+  claim changes_only_reed(place, old self, self, (was, now) => reed.is_unaimed(was, now))
 
   if edit @plots[place] is :standing(plant) { plant.drop_aim() }
 }
 
-// The reed in this plot has stopped growing, and nothing else has changed.
-pub spec fn is_pinch_of(place: Place, before: Garden, after: Garden) -> Bool {
-  changes_only(place, before, after)
-    and if before.plots[place] is :standing(was) {
-      after.plots[place] is :standing(now) and reed.is_stopped(was, now)
-    } else {
-      after.plots[place] == before.plots[place]
-    }
-}
-
 pub fn Garden.pinch(edit self, place: Place) {
-  claim is_pinch_of(place, old self, self)
+  claim changes_only_reed(place, old self, self, (was, now) => reed.is_stopped(was, now))
 
   if edit @plots[place] is :standing(plant) { plant.pinch() }
 }
 
 pub fn Garden.set_wax(edit self, place: Place, hole: Size, is_waxed: Bool) {
-  claim changes_only(place, old self, self)
-  claim if old @plots[place] is :standing(was) {
-    @plots[place] is :standing(now) and reed.is_rewaxed(was, now, hole, is_waxed)
-  } else {
-    @plots[place] == old @plots[place]
-  }
+  claim changes_only_reed(
+    place,
+    old self,
+    self,
+    (was, now) => reed.is_rewaxed(was, now, hole, is_waxed),
+  )
 
   if edit @plots[place] is :standing(plant) { plant.set_wax(hole, is_waxed) }
-}
-
-// The reed that was seen in this plot is trimmed, if it's still there, and nothing else has
-// changed.
-pub spec fn is_trim_of(place: Place, seen: Reed, cut: Trim, before: Garden, after: Garden) -> Bool {
-  changes_only(place, before, after)
-    and if before.plots[place] == :standing(seen) {
-      after.plots[place] is :standing(now) and reed.is_trimmed(seen, now, cut)
-    } else {
-      after.plots[place] == before.plots[place]
-    }
 }
 
 // Does nothing unless the plot holds just the reed that was seen. Another tab may have trimmed or
 // replaced it, and then the trim wouldn't give the note that was shown.
 pub fn Garden.trim(edit self, place: Place, seen: Reed, cut: Trim) {
-  claim is_trim_of(place, seen, cut, old self, self)
+  claim changes_only_reed(
+    place,
+    old self,
+    self,
+    (was, now) => is_trimmed_if_seen(was, now, seen, cut),
+  )
 
   if edit @plots[place] is :standing(plant) and plant == seen { plant.trim(cut) }
+}
+
+pub spec fn is_trimmed_if_seen(was: Reed, now: Reed, seen: Reed, cut: Trim) -> Bool {
+  if was == seen { reed.is_trimmed(was, now, cut) } else { now == was }
 }
 
 // Cuts down or digs up what's in one plot, and touches no other.
