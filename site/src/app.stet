@@ -21,20 +21,25 @@ import ./views/visit { ShareButton, VisitBanner }
 // The site works from any folder.
 const config = site.Config { base: "./" }
 
-// Nothing that has been grown is destroyed without asking.
+// Nothing that has been grown is destroyed without asking. There's one way to clear a plot, which
+// is from `tending.clear` through `chore.clear_as_seen` to `Garden.clear`.
+claim never uses chore.clear_as_seen except [tending.clear]
+claim never uses Garden.clear except [chore.clear_as_seen]
+
+// Its first step needs a yes in the dialog itself, so `confirm_clearing` can't make one up.
 claim before tending.clear(_, _) { dialog.confirm(accept: "Clear the plot") returned true }
-claim before tending.start_over(_) { dialog.confirm(accept: "Start over") returned true }
 
-// A yes for one plot doesn't do for another.
-claim before Garden.clear(_, place) { clearing.confirm_clearing(place) returned true }
-claim never uses Garden.clear except [tending.clear]
-
-// Nor does a yes for one reed or seed do for another that has taken its place.
+// Its second looks for just what was asked about, so a yes for one reed or seed doesn't do for
+// another that has taken its place.
 claim before chore.clear_as_seen(_, place, seen) {
   clearing.confirm_clearing(place, seen) returned true
 }
 
-claim never uses Garden.clear except [chore.clear_as_seen]
+// Its last clears the plot that was asked about, whatever the second does with the place.
+claim before Garden.clear(_, place) { clearing.confirm_clearing(place) returned true }
+
+// Starting over needs a yes of its own.
+claim before tending.start_over(_) { dialog.confirm(accept: "Start over") returned true }
 
 // Sowing aside, only one chore takes a seed from the tin, as chore.stet claims. It needs a yes too,
 // and a yes for one seed doesn't do for another.
