@@ -158,8 +158,8 @@ button asks for what it says, is only tested.
   reeds of any shape, length and age.
 - **That the sound, the picture, the table and new offers follow a trim.** A plain search also
   checks whole runs of trims, on reeds of any shape, down to where they're refused.
-- **All that the page shows:** the picture, the keyboard, the forecasts and the table.
-  test/phone.mjs measures reeds' names and the keyboard's labels, which are at least 11 px on a
+- **All that the page shows:** the picture, the piano, the forecasts and the table.
+  test/phone.mjs measures reeds' names and the piano's labels, which are at least 11 px on a
   phone 390 px wide.
 - **That no trim and no wind moves a control.** test/controls_stay_still.mjs presses again and again in one
   place. test/controls_stay_still_for_any_reed.mjs draws reeds, names, fonts, screens and scroll positions, and also looks

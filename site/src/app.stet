@@ -12,9 +12,9 @@ import ./views/clearing { StartOver }
 import ./views/compass { WindControls }
 import ./views/help { Guide, Suggestion }
 import ./views/inspector { Inspector }
-import ./views/keyboard { Chord }
 import ./views/ledger { Ledger }
 import ./views/listen { ListenButton }
+import ./views/piano { Chord }
 import ./views/scene { Scene }
 import ./views/visit { ShareButton, VisitBanner }
 

@@ -10,9 +10,6 @@
 .news { position: absolute; top: 16px; right: 18px; max-width: 42%; text-align: right; pointer-events: none; }
 .news p { margin: 0; color: var(--cream); font: italic 1.1rem/1.45 var(--font-heading); text-shadow: 0 1px 6px #101a33; }
 
-.moon circle { fill: #fdf3dc; opacity: 0.07; }
-.moon path { fill: #fdf3dc; opacity: 0.92; }
-
 /* A wide page has room for the lines before the date, so that the buttons stay where they are. */
 @media (min-width: 1051px) {
   .calendar:has(.ready-reeds button) { flex: 1; flex-wrap: nowrap; }

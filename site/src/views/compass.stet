@@ -1,8 +1,6 @@
 // The controls for the wind.
 import math { tau }
-import ../rules/chord
-import ../rules/wind { Direction, Wind }
-import ../state/tending
+import ../rules/wind { Direction }
 import ../state/weather
 
 pub view WindControls() {
@@ -51,11 +49,11 @@ view Compass() {
         transform="rotate({Int(weather.direction) * 45})"
       />
     </svg>
-    for from in Direction.all { <Bearing from={from}/> }
+    for from in Direction.all { <DirectionButton from={from}/> }
   </div>
 }
 
-view Bearing(from: Direction) {
+view DirectionButton(from: Direction) {
   live angle = F64(Int(from)) * tau / 8.0
 
   <button

@@ -9,9 +9,9 @@ import ../rules/reed { Reed }
 import ../state/tending
 import ../state/weather
 import ./air { Air, Bearings }
-import ./calendar { Moon }
 import ./layout
 import ./marsh { Marsh }
+import ./moon { Moon }
 import ./motion
 import ./stalk { Stalk }
 

@@ -15,7 +15,7 @@ ul:empty { display: none; }
 li { margin: 0; white-space: nowrap; }
 p { color: var(--muted-foreground); }
 
-/* The keyboard is much smaller on a phone, so its labels are drawn larger. */
+/* The piano is much smaller on a phone, so its labels are drawn larger. */
 @media (max-width: 700px) {
   text { font-size: 20px; translate: 0 2px; }
 }

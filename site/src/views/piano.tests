@@ -28,7 +28,7 @@ test "silence is explained" {
   expect open_garden(Garden([])).is_visible("There are no stems to sing yet.")
 }
 
-test "the keyboard is wide enough for the longest stem and the lowest hole" {
+test "the piano is wide enough for the longest stem and the lowest hole" {
   expect notes.key_position(pipe.pitch_of(reed.max_length, 28)) > F64(lowest_key)
   expect notes.key_position(pipe.pitch_of(reed.lowest_hole * 94 / 100, 8)) < F64(highest_key)
 }
