@@ -36,6 +36,9 @@ h1, h2 { margin: 0; color: var(--cream); font: 500 1.6rem/1.2 var(--font-heading
 .toasts { --toasts-inset: 72px 380px auto auto; }
 .confirm h2 { margin-bottom: 8px; }
 
+/* Whatever shows a note takes that note's color, from the --hue that its view gives it. */
+.tinted { color: hsl(var(--hue) var(--saturation, 90%) var(--lightness, 80%)); }
+
 /* The frame */
 
 .page { max-width: 1720px; margin: auto; padding: 0 16px 16px; }

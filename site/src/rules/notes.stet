@@ -1,4 +1,5 @@
-// Ways to say what a pitch is: by the nearest piano key, or by a pure ratio to another pitch.
+// Ways to say what a pitch is: by the nearest piano key, by a color, or by a pure ratio to another
+// pitch.
 import ./pipe { Pitch }
 
 const letters: List<Text> = ["C", "C♯", "D", "E♭", "E", "F", "F♯", "G", "A♭", "A", "B♭", "B"]
@@ -21,6 +22,9 @@ pub fn name(pitch: Pitch) -> Text {
 }
 
 pub fn hertz_text(pitch: Pitch) -> Text { "{pipe.hertz(pitch).to_fixed(1)} Hz" }
+
+// Notes go once round the color wheel in each octave.
+pub fn hue_of(pitch: Pitch) -> Int { (key_position(pitch) * 30.0).to_int_clamped() % 360 }
 
 // Two notes in one of these ratios blend without beating. Apart from the octave, a piano has none.
 pub table Interval | label: Str          | over: Int | under: Int {
@@ -68,6 +72,7 @@ pub fn harmony(pitch: Pitch, root: Pitch) -> Text {
 expect [440_000, 261_626, 246_942].map(name) == ["A4", "C4", "B3"]
 expect [343_000, 450_000].map(name) == ["F4 −31¢", "A4 +39¢"]
 expect hertz_text(171_460) == "171.5 Hz"
+expect [220_000, 440_000, 343_000].map(hue_of) == [270, 270, 140]
 
 expect harmony(600_000, 200_000) == "pure fifth, 3:2"
 expect harmony(350_000, 200_000) == "pure harmonic seventh, 7:4"

@@ -109,3 +109,5 @@ pub fn Reed.stage(self) -> Stage {
   if @is_growing() { return :growing }
   if @age <= drying_age { :resting } else if @age < dry_age { :drying } else { :dry }
 }
+
+pub fn length_text(millimeters: Int) -> Text { "{millimeters / 10}.{millimeters % 10} cm" }

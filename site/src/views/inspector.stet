@@ -11,7 +11,6 @@ import ../state/weather
 import ./breeding { Breeding }
 import ./care { Care }
 import ./clearing { ClearButton }
-import ./layout
 import ./sowing { BarePlot, SownPlot }
 import ./visit { Keepsake }
 
@@ -54,7 +53,7 @@ view ReedCard(place: Place, plant: Reed) {
       <p id="stage" class="hint">"{plant.stage().label}, {age_text(plant)}"</p>
     </div>
     <div class="pitch">
-      <p id="note" style.color="hsl({layout.hue_of(plant.pitch())} 90% 80%)">
+      <p id="note" class="tinted" style.--hue="{notes.hue_of(plant.pitch())}">
         {notes.name(plant.pitch())}
       </p>
       <p id="hertz" class="hint">{notes.hertz_text(plant.pitch())}</p>
@@ -63,7 +62,7 @@ view ReedCard(place: Place, plant: Reed) {
   <dl>
     <div>
       <dt>"Stem"</dt>
-      <dd>"{layout.length_text(plant.length())}, {plant.joints().with_noun("joint", "joints")}"</dd>
+      <dd>"{reed.length_text(plant.length())}, {plant.joints().with_noun("joint", "joints")}"</dd>
     </div>
     <div><dt>"Tone"</dt><dd>{plant.seed.wall.tone_words()}</dd></div>
     <div class="two-lines">

@@ -1,8 +1,6 @@
 // Where things are in the picture of the garden, which looks north across the bed. Distant reeds
 // aren't drawn smaller, so that heights can be compared by eye.
 import ../rules/bed { Place }
-import ../rules/pipe { Pitch }
-import ../rules/notes
 import ../rules/wind { Direction }
 
 pub const width = 900.0
@@ -31,11 +29,6 @@ pub fn heading(from: Direction) -> Point {
 pub fn Point.text(self) -> Text { "{@x.to_fixed(1)} {@y.to_fixed(1)}" }
 
 pub fn Point.moved(self, right: F64, down: F64) -> Point { Point { x: @x + right, y: @y + down } }
-
-pub fn length_text(millimeters: Int) -> Text { "{millimeters / 10}.{millimeters % 10} cm" }
-
-// Notes go once round the color wheel in each octave.
-pub fn hue_of(pitch: Pitch) -> Int { (notes.key_position(pitch) * 30.0).to_int_clamped() % 360 }
 
 // A number from 0 to 1 that looks random, and is always the same for the same `n`.
 pub fn scatter(n: Int) -> F64 { ((F64(n) * 12.9898 + 4.1).sin() * 43758.5453).floor_mod(1.0) }

@@ -5,7 +5,7 @@ p { margin: 2px 0 10px; }
    while it was scrolled to its foot, the reed's panel would move. */
 .strength, .note, .length { display: inline-block; width: 4.9em; white-space: nowrap; }
 
-.winds { display: inline-grid; grid-template-columns: repeat(8, 28px); gap: 3px; vertical-align: middle; }
+.winds { --saturation: 80%; --lightness: 78%; display: inline-grid; grid-template-columns: repeat(8, 28px); gap: 3px; vertical-align: middle; }
 .winds span { display: grid; height: 22px; border-radius: 5px; background: var(--night); }
 .winds .blowing { outline: 1px solid #f0c87899; }
 .winds b { display: grid; place-content: center; border-radius: 5px; background: color-mix(in srgb, currentColor 22%, transparent); font-size: 11px; }

@@ -11,7 +11,6 @@ import ../rules/reed { Reed }
 import ../rules/wind { Direction, Speed, Wind }
 import ../state/tending
 import ../state/weather
-import ./layout
 
 const most_rows = bed.plot_count * (1 + reed.max_holes)
 
@@ -100,7 +99,7 @@ pub view Ledger() {
           "name" => <button class="link" on.click={show(entry.place)}>{entry.name}</button>
           "pitch" => <span class="note">{notes.name(entry.pitch)}</span>
           "winds" => <Winds entry={entry} singing={@singing}/>
-          "length" => <span class="length">{layout.length_text(entry.length)}</span>
+          "length" => <span class="length">{reed.length_text(entry.length)}</span>
           else => "{@table.cell_text(entry, field)}"
         }
       }
@@ -114,7 +113,7 @@ fn show(place: Place) {
 }
 
 view Winds(entry: Entry, singing: List<List<Tone>>) {
-  <span class="winds" style.color="hsl({layout.hue_of(entry.pitch)} 80% 78%)">
+  <span class="winds tinted" style.--hue="{notes.hue_of(entry.pitch)}">
     for from in Direction.all {
       <span class.blowing={from == weather.direction}>
         if singing[Int(from)].any(tone => tone.place == entry.place and tone.hole == entry.hole) {

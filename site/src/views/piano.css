@@ -6,7 +6,7 @@ svg { display: block; width: 100%; max-height: 104px; }
 text { fill: #d5dcea; font-size: 9px; text-anchor: middle; }
 .stem { fill: #66748d; }
 .stem.selected { fill: var(--gold); stroke: var(--gold); stroke-width: 2; }
-.pin { fill: currentColor; stroke: currentColor; stroke-width: 2; stroke-linecap: round; }
+.pin { --lightness: 76%; fill: currentColor; stroke: currentColor; stroke-width: 2; stroke-linecap: round; }
 
 /* The height is fixed, so that nothing moves as gusts add and take away notes. */
 ul, p { height: 40px; margin: 6px 0 0; font-size: 13px; line-height: 20px; text-align: center; }

@@ -3,7 +3,6 @@ import ../rules/notes
 import ../rules/pipe { Pitch }
 import ../state/tending
 import ../state/weather
-import ./layout
 
 // These take in every pitch that a stem or a hole can have.
 const lowest_key = 45
@@ -38,7 +37,7 @@ pub view Chord() {
     </svg>
     <ul>
       for index, pitch in @pitches key index {
-        <li style.color="hsl({layout.hue_of(pitch)} 90% 80%)">{notes.name(pitch)}</li>
+        <li class="tinted" style.--hue="{notes.hue_of(pitch)}">{notes.name(pitch)}</li>
       }
     </ul>
     if @pitches.is_empty() { <p>{why_silent()}</p> }
@@ -55,9 +54,9 @@ view Pin(pitch: Pitch, excess: Int) {
   live top = keys_top - 14.0 - F64(min(excess, 50)) * 0.5
 
   <g
-    class="pin"
+    class="pin tinted"
     transform="translate({x_of(notes.key_position(pitch)).to_fixed(1)})"
-    style.color="hsl({layout.hue_of(pitch)} 90% 76%)"
+    style.--hue="{notes.hue_of(pitch)}"
   >
     <path d="M0 {keys_top + 32.0}V{@top}"/>
     <circle cy={@top} r="4"/>

@@ -144,10 +144,10 @@ fn source_height(plant: Reed, tone: Tone) -> Int {
 
 view Song(tone: Tone, at: layout.Point) {
   <g
-    class="song"
+    class="song tinted"
     class.from-hole={tone.hole is not none}
     transform="translate({at.text()})"
-    style.color="hsl({layout.hue_of(tone.pitch)} 90% 80%)"
+    style.--hue="{notes.hue_of(tone.pitch)}"
   >
     if tone.hole is none {
       <circle r={18 + min(tone.excess, 30)} fill="url(#halo)"/>
