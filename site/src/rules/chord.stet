@@ -10,6 +10,19 @@ pub type HoleIndex = Int where 0 <= it < reed.max_holes
 // `hole` is none for the stem's own note. `excess` is how far the wind is past the threshold.
 pub data Tone { place: Place, hole: HoleIndex?, pitch: Pitch, excess: Int }
 
+// A tone's source is a stem or one of its holes.
+const sources_a_plot = 1 + reed.max_holes
+pub const source_count = plot_count * sources_a_plot
+
+// Each source has a number of its own, whatever else is sounding. That's how a tone keeps its
+// voice, its light and its row as others come and go. A plot's stem comes first, and then its
+// holes.
+pub fn source_number(place: Place, hole: HoleIndex?) -> Int {
+  place * sources_a_plot + if hole is some(index) { 1 + index } else { 0 }
+}
+
+pub fn Tone.source(self) -> Int { source_number(@place, @hole) }
+
 // A tone comes from one standing stem, has the pitch of that stem or of an open hole in it, and
 // sounds only if the wind that reaches the stem passes its threshold. A hole has one of its own.
 spec fn is_earned(tone: Tone, garden: Garden, blowing: Wind) -> Bool {

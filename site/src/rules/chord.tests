@@ -57,6 +57,16 @@ test "a dry stem sings, and a seed or a cut one doesn't" {
   expect singers(tones(garden, west(150))) == [0]
 }
 
+test "every stem and hole has its own number" {
+  var numbers = List<Int>()
+  for place in 0..plot_count {
+    numbers.push(source_number(place, none))
+    for hole in 0..reed.max_holes { numbers.push(source_number(place, hole)) }
+  }
+
+  expect numbers == List.filled_by(80, number => number) and source_count == 80
+}
+
 // From here on is a plain model, written from README.md's figures. It calls none of the rules, so
 // that it can't share their mistakes.
 fn model_dryness(plant: Reed) -> Int {

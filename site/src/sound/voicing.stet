@@ -7,9 +7,6 @@ import ../rules/reed { Reed }
 
 const harmonic_count = 8
 
-// Each plot has a voice for its stem, and one for each hole.
-const voices_a_plot = 1 + reed.max_holes
-
 // `harmonics` add up to 1. `pan` runs from 0 on the left to 1 on the right.
 pub data Note {
   voice: Int,
@@ -48,7 +45,7 @@ fn note_for(tone: Tone, plant: Reed) -> Note {
   // The ear favors high notes, so they're played more softly.
   balance = (250.0 / hertz).pow(0.35) * if tone.hole is none { 1.0 } else { 0.6 }
   Note {
-    voice: tone.place * voices_a_plot + (tone.hole else -1) + 1,
+    voice: tone.source(),
     hertz,
     loudness: effort * balance,
     harmonics: harmonics_of(plant),

@@ -12,8 +12,6 @@ import ../rules/wind { Direction, Speed, Wind }
 import ../state/tending
 import ../state/weather
 
-const most_rows = bed.plot_count * (1 + reed.max_holes)
-
 // `hole` is none in a stem's own row.
 data Entry {
   place: Place,
@@ -66,7 +64,7 @@ fn choirs(garden: Garden, speed: Speed) -> List<List<Tone>> {
 
 pub view Ledger() {
   // A column has to be read whole, so every row is on the first page.
-  var query = data_table.Query { page_size: most_rows }
+  var query = data_table.Query { page_size: chord.source_count }
 
   live columns = [
     data_table.column("name", "Reed"),
@@ -79,7 +77,7 @@ pub view Ledger() {
   ]
   live table = data_table.table(
     entries(tending.garden),
-    entry => "{entry.place}:{entry.hole else -1}",
+    entry => "{chord.source_number(entry.place, entry.hole)}",
     @columns,
     @query,
     default_sort: "pitch",

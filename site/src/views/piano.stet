@@ -31,7 +31,7 @@ pub view Chord() {
           r="2.5"
         />
       }
-      for tone in weather.tones key (tone.place, tone.hole else -1) {
+      for tone in weather.tones key tone.source() {
         <Pin pitch={tone.pitch} excess={tone.excess}/>
       }
     </svg>

@@ -119,7 +119,7 @@ view Singer(place: Place, plant: Reed) {
     on.click={tending.select(place)}
   >
     <Stalk plant={plant} pose={@pose}/>
-    for tone in @tones key tone.hole else -1 {
+    for tone in @tones key tone.source() {
       <Song tone={tone} at={@pose.at(F64(source_height(plant, tone)) / F64(plant.green_length))}/>
     }
   </g>
