@@ -45,8 +45,6 @@ h1, h2 { margin: 0; color: var(--cream); font: 500 1.6rem/1.2 var(--font-heading
 .page > footer { display: flex; flex-wrap: wrap; align-items: center; gap: 8px; margin-top: 16px; }
 .masthead { display: flex; flex-wrap: wrap; align-items: center; gap: 0 16px; min-height: 60px; }
 .masthead h1 { margin-right: auto; font-style: italic; }
-main > .alert { margin: 0 0 12px; }
-main > .alert.spent { visibility: hidden; }
 .extras { display: flex; }
 
 .garden {

@@ -17,6 +17,7 @@ import ./views/listen { ListenButton }
 import ./views/piano { Chord }
 import ./views/scene { Scene }
 import ./views/visit { ShareButton, VisitBanner }
+import ./views/warnings { Warnings }
 
 // The site works from any folder.
 const config = site.Config { base: "./" }
@@ -98,19 +99,4 @@ view Masthead() {
     </div>
   </header>
   if @shows_guide { <Guide on.close={@shows_guide = false}/> }
-}
-
-view Warnings() {
-  if tending.is_link_damaged {
-    <p class="alert warning" role="alert">
-      "That link is damaged or cut short, so this is your own garden."
-    </p>
-  }
-  if tending.is_save_unreadable or tending.keeps_warning_room {
-    <p class="alert warning" class.spent={not tending.is_save_unreadable} role="alert">
-      "Your saved garden couldn't be read. "
-      if tending.is_visiting { "Taking a seed home" } else { "Tending this one" }
-      " will replace it."
-    </p>
-  }
 }

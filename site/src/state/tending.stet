@@ -42,16 +42,15 @@ pub var selected: Place = first_place
 pub var latest_news = List<Text>()
 pub var is_drifting = false
 
-// A trim that replaces an unreadable garden ends its warning. The warning's room is kept until a
-// plot is next chosen, or the trim buttons would move up under the pointer.
-pub var keeps_warning_room = false
+// How many times a plot has been chosen, even the same one again.
+pub var selection_count = 0
 
 // What follows the "#" in a link to the garden that's shown.
 pub fn link_fragment() -> Text { "{visit_prefix}{postcard.write(@garden)}" }
 
 pub fn select(place: Place) {
   @selected = place
-  @keeps_warning_room = false
+  @selection_count += 1
 }
 
 // Only this, `clear` and `start_over` may change the saved garden, as app.stet claims.
@@ -91,7 +90,6 @@ pub fn set_wax(place: Place, hole: Size, is_waxed: Bool) { tend(:set_wax(place, 
 pub fn trim(place: Place, seen: Reed, cut: Trim) {
   claim tend(Chore.trim(place, seen, cut)) called
 
-  if @is_save_unreadable { @keeps_warning_room = true }
   tend(:trim(place, seen, cut))
 }
 

@@ -3,6 +3,7 @@ import ../rules/bed { Place }
 import ../rules/notes
 import ../rules/reed { Reed, Trim, TrimOutcome }
 import ../state/tending
+import ./warnings
 
 pub view Trimming(place: Place, plant: Reed) {
   <section>
@@ -13,7 +14,7 @@ pub view Trimming(place: Place, plant: Reed) {
         <button
           disabled={outcome is not :gives(_)}
           aria-describedby="trim-{cut.name}"
-          on.click={tending.trim(place, plant, cut)}
+          on.click={trim(place, plant, cut)}
         >
           {cut.label}
         </button>
@@ -22,6 +23,11 @@ pub view Trimming(place: Place, plant: Reed) {
     }
     <p class="hint">"A trim can't be undone."</p>
   </section>
+}
+
+fn trim(place: Place, seen: Reed, cut: Trim) {
+  warnings.keep_room()
+  tending.trim(place, seen, cut)
 }
 
 fn outcome_text(outcome: TrimOutcome) -> Text {

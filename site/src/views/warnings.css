@@ -1,0 +1,2 @@
+.alert { margin: 0 0 12px; }
+.spent { visibility: hidden; }
