@@ -15,8 +15,12 @@
 
   --background: var(--panel);
 
-  /* How much of the screen's foot may be covered, which here is by a notice that storage is full. */
-  --foot-room: clamp(8px, 100dvh - 320px, 96px);
+  /* The look's buttons are tallest on a touch screen. */
+  --tallest-button: 44px;
+
+  /* On a phone the day buttons lie in a bar along the foot of the screen, and the page ends above it. */
+  --day-bar-padding: 8px;
+  --day-bar-room: calc(var(--tallest-button) + 2 * var(--day-bar-padding) + 16px);
 }
 
 /* The page is always dark, and the look's grays give way to the blues of the marsh at dusk. */
@@ -111,28 +115,15 @@ h1, h2 { margin: 0; color: var(--cream); font: 500 1.6rem/1.2 var(--font-heading
   .console { grid-template-columns: minmax(0, 1fr); align-content: start; }
 }
 
-/* On a tablet, a ready reed's line stays put as it scrolls the page. Otherwise the reed's controls
-   could come under the finger that pressed it. */
-@media (min-width: 701px) and (max-width: 1050px) {
-  .masthead:has(.ready-reeds button) { position: sticky; top: 0; z-index: 2; background: var(--night); }
-}
-
 @media (max-width: 700px) {
-  /* The day buttons and the ready reeds' lines take no more than this. */
-  :root { --foot-room: min(232px, 100dvh - 52px); }
-
-  .page { padding: 0 8px 76px; }
-  .page:has(.ready-reeds button) { padding-bottom: var(--foot-room); }
+  .page { padding: 0 8px var(--day-bar-room); }
   .masthead { gap: 4px; min-height: 52px; padding: 4px 0 4px 6px; }
   .garden { grid-template: "stage" "console" "side" / minmax(0, 1fr); gap: 8px; }
-  .stage { --height: calc(60vw + 64px); height: var(--height); }
+  .stage { --stage-height: calc(60vw + 64px); height: var(--stage-height); }
   .toasts { --toasts-inset: auto 8px 68px 8px; }
 }
 
 /* On an upright phone, the picture stays in sight while the controls scroll under it. */
 @media (max-width: 700px) and (min-height: 640px) {
   .stage { position: sticky; top: 0; z-index: 1; }
-
-  /* It gives way if it would leave no room for "Pinch the tip" above the ready reeds' lines. */
-  .page:has(.ready-reeds button) .stage { top: min(0px, 100dvh - var(--foot-room) - 52px - var(--height)); }
 }

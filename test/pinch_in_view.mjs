@@ -64,6 +64,19 @@ await withPage("", async (run, { showOn, openGarden, savedGarden, pressAt, press
     });
   }
 
+  await test("the style sheets' figures for a button and a phone's bar are true", async () => {
+    await showOn({ width: 320, height: 568, isTouched: true });
+    await openGarden();
+    const [button, bar, tallestButton, pageFoot] = await run(`[
+      boxOf("Pinch the tip").height,
+      document.querySelector(".calendar").offsetHeight,
+      parseFloat(getComputedStyle(document.documentElement).getPropertyValue("--tallest-button")),
+      parseFloat(getComputedStyle(document.querySelector(".page")).paddingBottom),
+    ]`);
+    assert.equal(button, tallestButton);
+    assert.ok(bar <= pageFoot, "the bar covers the end of the page");
+  });
+
   await test("a tablet keeps the day buttons on the screen just while a reed is ready", async () => {
     await showOn({ width: 768, height: 950, isTouched: true });
     await openGarden();

@@ -57,7 +57,7 @@ claim never uses Garden.discard_seed except [Chore.carry_out]
 claim never uses Storage.set except [tending.tend, tending.clear, tending.start_over]
 
 view Page() {
-  <div class="page dark" on.keydown={commands.press(event)}>
+  <div class="page dark" class.waiting={tending.is_waiting} on.keydown={commands.press(event)}>
     <Masthead/>
     <main>
       <Warnings/>

@@ -1,20 +1,13 @@
 // The garden's date, and the controls that move it on. No day passes unless it's asked to.
 import icons { Icon }
-import ../rules/names
 import ../state/tending
-import ./inspector
+import ./ready { ReadyLines }
 
 pub view Calendar() {
   live day = tending.garden.day
 
   <div class="calendar" role="group" aria-label="Time">
-    <div class="ready-reeds" aria-live="polite">
-      for (place, plant) in tending.garden.ready_reeds() key place {
-        <button class="link" on.click={inspector.go_to_pinch(place)}>
-          "{names.of(plant.number)} is ready to pinch."
-        </button>
-      }
-    </div>
+    <ReadyLines/>
     <p id="date">"Week {@day / 7 + 1}, day {@day % 7 + 1}"</p>
     <button disabled={tending.is_waiting} on.click={tending.pass_nights(1)}>
       <Icon name={icons.sunrise}/>"Next day"

@@ -9,6 +9,3 @@
 .forecast span { color: var(--muted-foreground); }
 .forecast small { display: block; font-size: 13px; color: var(--gold); }
 .hole { display: flex; justify-content: space-between; align-items: center; }
-
-/* When it's scrolled to, it stops above whatever lies along the foot of the screen. */
-#pinch { scroll-margin-bottom: var(--foot-room); }

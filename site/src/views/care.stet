@@ -1,5 +1,4 @@
 // Watering, pinching, aiming, trimming and waxing, with a forecast of where a reed's note is going.
-import browser
 import icons { Icon }
 import ../rules/bed { Place }
 import ../rules/notes
@@ -19,6 +18,7 @@ pub view Care(place: Place, plant: Reed) {
   if plant.is_growing() {
     <Watering place={place} plant={plant}/>
     <section>
+      // ready.stet scrolls to this.
       <button id="pinch" on.click={tending.pinch(place)}>
         <Icon name={icons.hand}/>"Pinch the tip"
       </button>
@@ -38,24 +38,6 @@ pub view Care(place: Place, plant: Reed) {
   }
   if plant.stage() == :dry { <Trimming place={place} plant={plant}/> }
   if not plant.holes.is_empty() { <Holes place={place} plant={plant}/> }
-}
-
-// Scrolls to "Pinch the tip", unless all of it can be seen. The focus stays where it is, or a
-// second Enter would pinch.
-pub action show_pinch() {
-  restart if running
-
-  await next_draw()
-  button = document.get_element_by_id("pinch") else return
-  if not is_in_full_view(button) { button.scroll_into_view(block: :end) }
-}
-
-// Whatever covers part of the button covers a corner. They're rounded, so this looks beside each.
-fn is_in_full_view(button: Element) -> Bool {
-  box = button.get_bounding_client_rect()
-  [box.left + 10.0, box.right - 10.0].all(
-    x => [box.top, box.bottom - 1.0].all(y => button.contains(document.element_from_point(x, y)))
-  )
 }
 
 fn finished_text(plant: Reed) -> Text {

@@ -22,11 +22,7 @@ table Task | label: Str {
 // This stays as it is from one reed to the next.
 var chosen_task = Task.tend
 
-pub fn go_to_pinch(place: Place) {
-  tending.select(place)
-  @chosen_task = :tend
-  care.show_pinch()
-}
+pub fn open_tend() { @chosen_task = :tend }
 
 pub view Inspector() {
   live place = tending.selected
